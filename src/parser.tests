@@ -1,0 +1,56 @@
+fn mistake_in(text: Str) -> Text {
+  _ = parse(text) catch mistake { return "{mistake.line}: {mistake.message}" }
+  "none"
+}
+
+test "operators bind as usual" {
+  (text, grouped) = each(
+    ("a - b - c", "(a - b) - c"),
+    ("a + b * -c % d", "a + ((b * (-c)) % d)"),
+    ("a + 1 :: b ++ c", "(a + 1) :: (b ++ c)"),
+    ("not a == b or c and d", "(not (a == b)) or (c and d)"),
+    ("a +\n  b", "a + b"),
+    (
+      "if a \{ b } else if c \{ d } else \{ e } + 1",
+      "(if a \{ b } else \{ (if c \{ d } else \{ e }) }) + 1",
+    ),
+  )
+
+  expect parse_expression(text) == parse_expression(grouped)
+}
+
+test "a function returns the expression that it ends with" {
+  expect parse(`fn f(n) { n; if n { 1 } else if 2 { 3 } }`)
+    == parse(`fn f(n) { n; if n { return 1 } else { if 2 { return 3 } } }`)
+}
+
+test "a list at the start of a statement may be a pattern or a value" {
+  expect parse(`fn f(a) { [a, b] = a; [a, b] }`).functions[0].body
+      .map(statement => statement.action)
+    is [:unpack(_, _), :finish(:apply(:list, _))]
+}
+
+test "a mistake is reported with its line" {
+  expect mistake_in("f") == "1: expected 'fn', but found 'f'"
+  expect mistake_in("fn f() \{\n  x = 1 2\n}")
+    == "2: expected the end of the statement, but found '2'"
+  expect mistake_in("fn f() \{\n  1\nfn g() \{}") == "3: expected '}', but found 'fn'"
+  expect mistake_in(`fn f(if) {}`) == "1: expected a name, but found 'if'"
+  expect mistake_in(`fn f() { 12ab }`) == "1: expected a number, but found '12ab'"
+  expect mistake_in(`fn f() { [1 2] }`) == "1: expected ',' or ']', but found '2'"
+  expect mistake_in(`fn f() { 1 +`) == "1: expected an expression, but found the end of the text"
+  expect mistake_in(`fn f() { x = if 1 { 2 } }`) == "1: expected 'else', but found '}'"
+  expect mistake_in(`fn f() { 1 < 2 < 3 }`) == "1: comparisons don't chain, so join them with 'and'"
+}
+
+test "a tree that's too deep is refused, however it's written" {
+  body = each(
+    "(".repeat(5000),
+    "1" + " + 1".repeat(5000),
+    "1 :: ".repeat(5000),
+    "loop \{".repeat(5000),
+    "(".repeat(100) + "1" + (" + 1".repeat(100) + ")").repeat(100),
+  )
+
+  expect mistake_in("fn f() \{ {body} }") == "1: {too_deep}"
+}
