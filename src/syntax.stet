@@ -70,3 +70,40 @@ pub data Program { functions: List<Function> }
 
 // A mistake in the text of a program.
 pub data Mistake { line: Int, message: Text }
+
+// Whether control can reach the end of the block. Conditions may go either way.
+pub fn falls_through(block: [Statement]) -> Bool {
+  last = block.last() else return true
+  match last.action {
+    :finish(_) | :leave | :again => false
+    :branch(_, yes, no) => falls_through(yes) or falls_through(no)
+    :repeat(condition, body) => condition is not none or leaves_loop(body)
+    :assign(_, _) | :unpack(_, _) | :evaluate(_) | :print(_) => true
+  }
+}
+
+fn leaves_loop(body: [Statement]) -> Bool {
+  body.any(statement => match statement.action {
+    :leave => true
+    :branch(_, yes, no) => leaves_loop(yes) or leaves_loop(no)
+    else => false
+  })
+}
+
+// The expressions that the statement itself evaluates, without those of the blocks inside it.
+pub fn Statement.expressions(self) -> List<Expr> {
+  match @action {
+    :assign(_, values) | :print(values) => values
+    :unpack(_, value) | :evaluate(value) | :finish(value) | :branch(value, _, _) => [value]
+    :repeat(some(condition), _) => [condition]
+    :repeat(none, _) | :leave | :again => []
+  }
+}
+
+// The variables that the statement itself assigns.
+pub fn Statement.targets(self) -> List<Text> {
+  match @action {
+    :assign(targets, _) | :unpack(targets, _) => targets.filter(target => target != discard)
+    else => []
+  }
+}
