@@ -1,0 +1,146 @@
+// Values, and what the operators do with them. A list may be nested deeper than the native stack,
+// so nothing here recurses.
+import ./number { Number }
+import ./syntax { Operator }
+
+pub type Value = number(Number) | empty | pair(Frozen<Pair>)
+pub data Pair { head: Value, tail: Value }  // The tail is always a list.
+
+// An operation was given values that it can't work on.
+pub data Fault { message: Text }
+
+pub fn truth(holds: Bool) -> Value {
+  :number(:small(if holds { 1 } else { 0 }))
+}
+
+pub fn Value.is_true(self) -> Bool {
+  match self {
+    :number(number) => not number.is_zero()
+    :empty => false
+    :pair(_) => true
+  }
+}
+
+pub fn list_of(items: [Value]) -> Value {
+  var list = Value.empty
+  for item in reverse items { list = :pair(Frozen.of(Pair { head: item, tail: list })) }
+  list
+}
+
+// Returns none for a number.
+pub fn Value.items(self) -> List<Value>? {
+  if self is :number(_) { return none }
+  var items = List<Value>(), rest = self
+  while rest is :pair(pair) {
+    items.push(pair.head)
+    rest = pair.tail
+  }
+
+  items
+}
+
+pub fn Value.equals(self, other: Value) -> Bool {
+  var left = self, right = other, tails = List<(Value, Value)>()
+  loop {
+    if left is :pair(a) and right is :pair(b) {
+      tails.push((a.tail, b.tail))
+      left = a.head
+      right = b.head
+      continue
+    }
+
+    is_same = if left is :number(a) and right is :number(b) {
+      a.compare(b) == 0
+    } else {
+      left is :empty and right is :empty
+    }
+
+    if not is_same { return false }
+    (left_tail, right_tail) = tails.pop() else return true
+    left = left_tail
+    right = right_tail
+  }
+}
+
+pub fn Value.text(self) -> Text {
+  var out = "", next = self, tails = List<Value>()
+  loop {
+    while next is :pair(pair) {
+      out.add("[")
+      tails.push(pair.tail)
+      next = pair.head
+    }
+
+    out.add(if next is :number(number) { number.decimal() } else { "[]" })
+    while tails.last() is some(:empty) {
+      _ = tails.pop()
+      out.add("]")
+    }
+
+    some(:pair(pair)) = tails.pop() else return out
+    out.add(", ")
+    tails.push(pair.tail)
+    next = pair.head
+  }
+}
+
+fn needs(operator: Operator, what: Str) -> Fault {
+  Fault { message: "'{operator.spelling}' needs {what}" }
+}
+
+pub fn unary(operator: Operator, operand: Value) -> Value {
+  match operator {
+    :invert => truth(not operand.is_true())
+    :is_list => truth(operand is not :number(_))
+    :negate => {
+      :number(number) = operand else fail needs(operator, "an integer")
+      :number(Number.small(0).subtract(number))
+    }
+    :head | :tail => {
+      :pair(pair) = operand else fail needs(operator, "a list that isn't empty")
+      if operator is :head { pair.head } else { pair.tail }
+    }
+    else => panic("the operator doesn't take one operand")
+  }
+}
+
+pub fn binary(operator: Operator, left: Value, right: Value) -> Value {
+  match operator {
+    :equal => truth(left.equals(right))
+    :unequal => truth(not left.equals(right))
+    :cons => cons(operator, left, right)
+    // As in Lisp, these put each item on the right operand, so `[] ++ x` is x, whatever that is.
+    // An accumulator that's still empty then changes nothing.
+    :append | :reverse_onto => {
+      var items = left.items() else fail needs(operator, "a list on its left"), list = right
+      if operator is :append { items.reverse() }
+      for item in items { list = cons(operator, item, list) }
+      list
+    }
+    else => {
+      :number(a) = left else fail needs(operator, "integers")
+      :number(b) = right else fail needs(operator, "integers")
+      arithmetic(operator, a, b)
+    }
+  }
+}
+
+fn cons(operator: Operator, head: Value, tail: Value) -> Value {
+  if tail is :number(_) { fail needs(operator, "a list on its right") }
+  :pair(Frozen.of(Pair { head, tail }))
+}
+
+fn arithmetic(operator: Operator, a: Number, b: Number) -> Value {
+  match operator {
+    :add => :number(a.add(b))
+    :subtract => :number(a.subtract(b))
+    :multiply => :number(a.multiply(b))
+    :divide => :number(a.divide(b) else fail needs(operator, "a divisor that isn't 0"))
+    :remainder => :number(a.remainder(b) else fail needs(operator, "a divisor that isn't 0"))
+    :less => truth(a.compare(b) < 0)
+    :at_most => truth(a.compare(b) <= 0)
+    :greater => truth(a.compare(b) > 0)
+    :at_least => truth(a.compare(b) >= 0)
+    else => panic("the operator doesn't take two integers")
+  }
+}
