@@ -107,3 +107,10 @@ pub fn Statement.targets(self) -> List<Text> {
     else => []
   }
 }
+
+// Where each function is in the program's list.
+pub fn Program.positions(self) -> Map<Text, Int> {
+  var positions = Map<Text, Int>()
+  for position, function in @functions { positions[function.name] = position }
+  positions
+}
