@@ -22,7 +22,12 @@ pub type Instruction =
 pub data Entry { position: Int, parameter_count: Int, variable_count: Int }
 
 // `lines` has the source line of each instruction, and `entries` has one item for each function.
-pub data Code { instructions: List<Instruction>, lines: List<Int>, entries: List<Entry>, start: Int }
+pub data Code {
+  instructions: List<Instruction>,
+  lines: List<Int>,
+  entries: List<Entry>,
+  start: Int,
+}
 
 type OpenLoop { top: Int, exits: List<Int> = [] }
 
@@ -44,12 +49,21 @@ pub fn compile(program: Program, start: Expr) -> Code {
     compiler.block(function.body)
     compiler.add(:push(:small(0)))
     compiler.add(:finish)
-    entries.push(Entry { position, parameter_count: function.parameters.size, variable_count: compiler.slots.size })
+    entries.push(Entry {
+      position,
+      parameter_count: function.parameters.size,
+      variable_count: compiler.slots.size,
+    })
   }
 
   start_position = compiler.instructions.size
   compiler.statement(Statement { line: 0, action: :finish(start) })
-  Code { instructions: compiler.instructions, lines: compiler.lines, entries, start: start_position }
+  Code {
+    instructions: compiler.instructions,
+    lines: compiler.lines,
+    entries,
+    start: start_position,
+  }
 }
 
 fn Compiler.add(edit self, take instruction: Instruction) {
@@ -66,7 +80,11 @@ fn Compiler.jump_ahead(edit self, when: Bool? = none) -> Int {
 
 fn Compiler.land(edit self, jump: Int) {
   here = @instructions.size
-  @instructions[jump] = if @instructions[jump] is :jump_if(wanted, _) { :jump_if(wanted, here) } else { :jump(here) }
+  @instructions[jump] = if @instructions[jump] is :jump_if(wanted, _) {
+    :jump_if(wanted, here)
+  } else {
+    :jump(here)
+  }
 }
 
 fn Compiler.slot(edit self, name: Str) -> Int { @slots.get_or_insert(name, @slots.size) }
@@ -152,7 +170,15 @@ fn Compiler.operation(edit self, operator: Operator, operands: [Expr]) {
     }
     else => {
       for operand in operands { @expr(operand) }
-      @add(if operator is :list { :pack(operands.size) } else if operands.size == 1 { :unary(operator) } else { :binary(operator) })
+      @add(
+        if operator is :list {
+          :pack(operands.size)
+        } else if operands.size == 1 {
+          :unary(operator)
+        } else {
+          :binary(operator)
+        }
+      )
     }
   }
 }

@@ -3,39 +3,39 @@ import ./number { Number }
 
 // How an operator is written.
 pub type Form =
-  | left          // a - b - c is (a - b) - c
-  | right         // a :: b :: c is a :: (b :: c)
-  | comparison    // a < b < c is an error
+  | left        // a - b - c is (a - b) - c
+  | right       // a :: b :: c is a :: (b :: c)
+  | comparison  // a < b < c is an error
   | prefix
   | builtin(Int)  // like a call, with this many arguments
   | special
 
 pub const tightest = 9
 
-pub table Operator | spelling: Str | form: Form | precedence: Int {
-  choose | "if" | :special | 0
-  either | "or" | :right | 1
-  both | "and" | :right | 2
-  invert | "not" | :prefix | 3
-  equal | "==" | :comparison | 4
-  unequal | "!=" | :comparison | 4
-  less | "<" | :comparison | 4
-  at_most | "<=" | :comparison | 4
-  greater | ">" | :comparison | 4
-  at_least | ">=" | :comparison | 4
-  cons | "::" | :right | 5
-  append | "++" | :right | 5
-  add | "+" | :left | 6
-  subtract | "-" | :left | 6
-  multiply | "*" | :left | 7
-  divide | "/" | :left | 7
-  remainder | "%" | :left | 7
-  negate | "-" | :prefix | 8
-  head | "head" | :builtin(1) | tightest
-  tail | "tail" | :builtin(1) | tightest
-  is_list | "is_list" | :builtin(1) | tightest
-  reverse_onto | "reverse_onto" | :builtin(2) | tightest
-  list | "[" | :special | tightest
+pub table Operator | spelling: Str  | form: Form  | precedence: Int {
+  choose           | "if"           | :special    | 0
+  either           | "or"           | :right      | 1
+  both             | "and"          | :right      | 2
+  invert           | "not"          | :prefix     | 3
+  equal            | "=="           | :comparison | 4
+  unequal          | "!="           | :comparison | 4
+  less             | "<"            | :comparison | 4
+  at_most          | "<="           | :comparison | 4
+  greater          | ">"            | :comparison | 4
+  at_least         | ">="           | :comparison | 4
+  cons             | "::"           | :right      | 5
+  append           | "++"           | :right      | 5
+  add              | "+"            | :left       | 6
+  subtract         | "-"            | :left       | 6
+  multiply         | "*"            | :left       | 7
+  divide           | "/"            | :left       | 7
+  remainder        | "%"            | :left       | 7
+  negate           | "-"            | :prefix     | 8
+  head             | "head"         | :builtin(1) | tightest
+  tail             | "tail"         | :builtin(1) | tightest
+  is_list          | "is_list"      | :builtin(1) | tightest
+  reverse_onto     | "reverse_onto" | :builtin(2) | tightest
+  list             | "["            | :special    | tightest
 }
 
 pub fn builtin_named(name: Str) -> Operator? {
@@ -61,8 +61,8 @@ pub type Action =
   | finish(Expr)  // return
   | branch(condition: Expr, yes: List<Statement>, no: List<Statement>)
   | repeat(condition: Expr?, body: List<Statement>)  // while, or loop
-  | leave  // break
-  | again  // continue
+  | leave                                            // break
+  | again                                            // continue
 
 pub data Statement { line: Int, action: Action }
 pub data Function { name: Text, parameters: List<Text>, body: List<Statement>, line: Int }
