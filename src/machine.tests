@@ -1,4 +1,6 @@
 import ./checker
+import ./model
+import ./samples
 
 // The printed lines and then the ending, with bars between them.
 fn transcript(source: Str, start: Str, limits: Limits = Limits {}) -> Text {
@@ -49,4 +51,27 @@ test "the stack is as deep as it needs to be, unless it's limited" {
   expect transcript(count, "count(3)", Limits { stack: 3 }) == "stack full"
   expect transcript(count, "count(3)", Limits { steps: 3 }) == "out of steps"
   expect transcript(`fn f() { loop { continue } }`, "f()", Limits { steps: 9 }) == "out of steps"
+}
+
+test "random programs do what the model says" (seed: Int) {
+  program = checker.read_program(samples.program(seed))
+  var lines = List<Text>()
+  start = checker.read_expression("main()", program)
+  match run(program, start, Limits { steps: 2_000 }, line => lines.push(line)).ending {
+    :returned(returned) => lines.push("=> {returned.text()}")
+    :failed(_, _) => lines.push("error")
+    :out_of_steps | :stack_full => return
+  }
+
+  expect lines == model.transcript(program)
+}
+
+test "random programs mostly end within those steps, and many succeed and many fail" {
+  endings = List.filled_by(200, seed => transcript(samples.program(seed), "main()", Limits {
+    steps: 2_000,
+  }))
+
+  expect endings.count(ending => ending.contains("at depth")) > 100
+  expect endings.count(ending => ending.contains("needs")) > 30
+  expect endings.count(ending => ending.contains("out of steps")) < 20
 }
