@@ -114,3 +114,16 @@ pub fn Program.positions(self) -> Map<Text, Int> {
   for position, function in @functions { positions[function.name] = position }
   positions
 }
+
+// Visits each statement in the order of the text, including those in inner blocks.
+pub fn each_statement(block: [Statement], visit: fn(Statement)) {
+  for statement in block {
+    visit(statement)
+    if statement.action is :branch(_, yes, no) {
+      each_statement(yes, visit)
+      each_statement(no, visit)
+    } else if statement.action is :repeat(_, body) {
+      each_statement(body, visit)
+    }
+  }
+}

@@ -1,0 +1,41 @@
+// Who calls whom.
+import graph { Graph }
+import ./syntax { Call, Expr, Function, Program, Statement }
+
+// Functions that can all reach one another, in the order of the source. A function that isn't
+// recursive is in a group of its own.
+pub data Group { members: List<Function>, is_recursive: Bool }
+
+// The calls in an expression, in the order in which they'd be made.
+pub fn in_expr(expr: Expr) -> List<Call> {
+  match expr {
+    :number(_) | :variable(_) => []
+    :apply(_, operands) => operands.flat_map(operand => in_expr(operand))
+    :call(call) => call.arguments.flat_map(argument => in_expr(argument)) + [call]
+  }
+}
+
+pub fn in_block(block: [Statement]) -> List<Call> {
+  var found = List<Call>()
+  syntax.each_statement(block, statement => {
+    for expr in statement.expressions() { found.append(in_expr(expr)) }
+  })
+
+  found
+}
+
+// Each group comes after all the groups that it calls.
+pub fn groups(program: Program) -> List<Group> {
+  positions = program.positions()
+  callees = Graph.of_lists(program.functions.map(function => {
+    in_block(function.body).map(call => positions[call.callee])
+  }))
+
+  components = callees.strongly_connected_components()
+  components.to_lists().map(members => Group {
+    members: members.sorted().map(position => program.functions[position]),
+    is_recursive: callees.is_on_cycle(components, members[0]),
+  })
+}
+
+pub fn Group.names(self) -> List<Text> { @members.map(member => member.name) }
