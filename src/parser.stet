@@ -149,7 +149,7 @@ fn Parser.action(edit self) -> Action {
   }
 
   if @eat("return") {
-    return :finish(if @is_at_statement_end() { :number(:small(0)) } else { @expression() })
+    return :finish(if @is_at_statement_end() { syntax.integer(0) } else { @expression() })
   }
 
   @assignment() else :evaluate(@expression())

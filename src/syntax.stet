@@ -45,6 +45,8 @@ pub fn builtin_named(name: Str) -> Operator? {
 // Operands are evaluated from left to right. `choose`, `either` and `both` may skip some.
 pub type Expr = number(Number) | variable(Text) | apply(Operator, List<Expr>) | call(Call)
 
+pub fn integer(n: Int) -> Expr { :number(:small(n)) }
+
 // Where a call stands in the source. It identifies the call through all the passes.
 pub data Site { line: Int, column: Int }
 

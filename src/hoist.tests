@@ -1,0 +1,35 @@
+import ./checker
+import ./printer
+import ./samples
+import ./syntax { Program }
+
+// The body of the first function after hoisting, on one line.
+fn hoisted_body(source: Str) -> Text {
+  functions = hoisted(calls.groups(checker.read_program(source))[0])
+  words = printer.program_text(Program { functions }).words().list()
+  words[3..words.size - 1].join(" ")
+}
+
+test "what comes before a call is evaluated before it" {
+  expect hoisted_body(`fn f(x) { [x, head(x), f(f(x)), tail(x)] }`)
+    == "t1 = head(x) t2 = f(x) t3 = f(t2) return [x, t1, t3, tail(x)]"
+}
+
+test "a final call is found behind a condition or a variable" {
+  expect hoisted_body(`fn f(x) { x and f(0) }`) == `t1 = x if t1 { return f(0) } else { return t1 }`
+  expect hoisted_body(`fn f(x) { if x { x = f(0) }; x }`)
+    == `if x { return f(0) } else { return x }`
+}
+
+test "a loop makes the calls in its condition on every turn" {
+  expect hoisted_body(`fn f(x) { while f(x) { continue } }`)
+    == `loop { t1 = f(x) if not t1 { break } continue } return 0`
+}
+
+test "hoisting changes nothing that a run can show" (seed: Int) {
+  program = checker.read_program(samples.program(seed))
+  functions = calls.groups(program).flat_map(group => hoisted(group))
+  expected = samples.observe(program, steps: 2_000) else return
+  expect samples.observe(checker.read_program(printer.program_text(Program { functions })))
+    == expected
+}
