@@ -129,3 +129,13 @@ pub fn each_statement(block: [Statement], visit: fn(Statement)) {
     }
   }
 }
+
+// Each variable that the expression reads, as often as it's named.
+pub fn variables_in(expr: Expr) -> List<Text> {
+  match expr {
+    :number(_) => []
+    :variable(name) => [name]
+    :apply(_, operands) => operands.flat_map(operand => variables_in(operand))
+    :call(call) => call.arguments.flat_map(argument => variables_in(argument))
+  }
+}
