@@ -15,6 +15,7 @@ fn add_block(edit out: Text, block: [Statement], indent: Str) {
   out.add("\{\n")
   inner = "{indent}  "
   for statement in block {
+    if not statement.note.is_empty() { out.add("{inner}# {statement.note}\n") }
     out.add(inner)
     add_statement(edit out, statement, inner)
     out.add("\n")

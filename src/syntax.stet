@@ -66,9 +66,15 @@ pub type Action =
   | leave                                            // break
   | again                                            // continue
 
-pub data Statement { line: Int, action: Action }
-pub data Function { name: Text, parameters: List<Text>, body: List<Statement>, line: Int }
+// A note is printed as a comment above its statement. One that the translator adds has no line.
+pub data Statement { action: Action, line: Int = 0, note: Text = "" }
+
+pub data Function { name: Text, parameters: List<Text>, body: List<Statement>, line: Int = 0 }
 pub data Program { functions: List<Function> }
+
+pub fn assignment(target: Str, take value: Expr) -> Statement {
+  Statement { action: :assign([target], [value]) }
+}
 
 // A mistake in the text of a program.
 pub data Mistake { line: Int, message: Text }
@@ -128,6 +134,12 @@ pub fn each_statement(block: [Statement], visit: fn(Statement)) {
       each_statement(body, visit)
     }
   }
+}
+
+pub fn any_statement(block: [Statement], matches: fn(Statement) -> Bool) -> Bool {
+  var is_found = false
+  each_statement(block, statement => is_found = is_found or matches(statement))
+  is_found
 }
 
 // Each variable that the expression reads, as often as it's named.

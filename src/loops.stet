@@ -1,0 +1,297 @@
+// The last pass over a group, after hoisting. It merges the members into one loop, in which
+// `return f(…)` is a jump and `x = f(…)` saves a frame and then jumps.
+//
+// The loop is a row of `if step == N` blocks, called states. The first ones are where the members
+// start, and more are added wherever control can arrive by a jump. A frame is a list of the state
+// to resume and the saved variables. The frame at the bottom resumes a state that returns.
+import ./calls
+import ./flow
+import ./names { Names }
+import ./syntax { Call, Expr, Function, Site, Statement, assignment, integer }
+
+pub type Treatment = jump | frame(resume: Int, saved: List<Text>)
+
+// If there are several members, the first function has the loop, and the others enter it.
+pub data Merged { functions: List<Function>, treatments: Map<Site, Treatment> }
+
+type State { note: Text, body: List<Statement> = [] }
+
+// The states where `continue` and `break` go, in a loop of the source that had to be taken apart.
+type LoopStates { top: Int, exit: Int? }
+
+// Where a block runs: its first state, the one that follows it unless it just carries on, and the
+// nearest loop.
+type Place { state: Int, then: Int? = none, enclosing: LoopStates? = none }
+
+type Merger {
+  members: List<Function>,
+  entries: Map<Text, Int>,
+  states: List<State>,
+  step: Text,
+  stack: Text,
+  result: Text,
+  has_frames: Bool = false,
+  saved_at: Map<Site, List<Text>> = Map(),
+  treatments: Map<Site, Treatment> = Map(),
+}
+
+pub fn merged(members: [Function], edit function_names: Names) -> Merged {
+  var variables = names.avoiding_variables_of(members)
+  var merger = Merger {
+    members,
+    entries: syntax.Program { functions: members }.positions(),
+    states: members.map(member => State { note: "Start of {member.name}." }),
+    step: variables.fresh("step"),
+    stack: variables.fresh("stack"),
+    result: variables.fresh("result"),
+  }
+
+  merger.has_frames = members.any(member => {
+    syntax.any_statement(member.body, statement => merger.needs_frame(statement))
+  })
+
+  merger.choose_saved_variables()
+  for entry, member in members {
+    body = merger.block(member.body, Place { state: entry })
+    merger.states[entry].body = body
+  }
+
+  functions = merger.functions(edit function_names)
+  Merged { functions, treatments: merger.treatments }
+}
+
+// A frame holds a variable only if it may still be read, and the loop may have overwritten it.
+fn Merger.choose_saved_variables(edit self) {
+  var overwritten = Set<Text>()
+  for member in @members {
+    syntax.each_statement(member.body, statement => overwritten.extend(statement.targets()))
+    for call in calls.in_block(member.body) {
+      if @entries.has(call.callee) { overwritten.extend(@passing(call).targets()) }
+    }
+  }
+
+  for member in @members {
+    for site, live in flow.live_variables(member.body).after_call {
+      @saved_at[site] = live.filter(name => overwritten.has(name))
+    }
+  }
+}
+
+// Assigns the arguments to the callee's parameters, apart from those that hold them already.
+fn Merger.passing(self, call: Call) -> Statement {
+  var targets = List<Text>(), values = List<Expr>()
+  for index, parameter in @members[@entries[call.callee]].parameters {
+    if call.arguments[index] is :variable(name) and name == parameter { continue }
+    targets.push(parameter)
+    values.push(call.arguments[index])
+  }
+
+  Statement { action: :assign(targets, values) }
+}
+
+fn Merger.needs_frame(self, statement: Statement) -> Bool {
+  statement.action is :assign([_], [:call(call)]) and @entries.has(call.callee)
+}
+
+// Whether the block needs more states than the one that it starts in.
+fn Merger.splits(self, block: [Statement]) -> Bool {
+  block.any(statement => match statement.action {
+    :branch(_, yes, no) => @splits(yes) or @splits(no)
+    :repeat(_, body) => @needs_outer_loop(body)
+    else => @needs_frame(statement)
+  })
+}
+
+// A `continue` inside an inner loop can't reach the outer one, so such a loop has to be taken
+// apart.
+fn Merger.needs_outer_loop(self, body: [Statement]) -> Bool {
+  returns = syntax.any_statement(body, statement => statement.action is :finish(_))
+  (returns and @has_frames) or calls.in_block(body).any(call => @entries.has(call.callee))
+}
+
+fn Merger.new_state(edit self, take note: Text) -> Int {
+  @states.push(State { note })
+  @states.size - 1
+}
+
+// Returns the part of the block that runs in its first state, and fills in any that follow.
+fn Merger.block(edit self, block: [Statement], place: Place) -> List<Statement> {
+  var parts: List<(Int, List<Statement>)> = [(place.state, [])]
+  for index, statement in block {
+    edit part = parts[parts.size - 1]
+    then = if index == block.size - 1 { place.then } else { none }
+    next = @statement(statement, Place { ..place, state: part.0, then }, edit part.1)
+    if next is some(state) { parts.push((state, replace(edit @states[state].body, []))) }
+  }
+
+  edit last = parts[parts.size - 1]
+  if place.then is some(then) and syntax.falls_through(last.1) { last.1.append(@go(then, last.0)) }
+  for (state, body) in parts[1..] { @states[state].body = body }
+  parts[0].1
+}
+
+// Returns the new state that the next statement belongs in, if it doesn't belong in `out`.
+fn Merger.statement(
+  edit self,
+  statement: Statement,
+  place: Place,
+  edit out: List<Statement>,
+) -> Int? {
+  match statement.action {
+    :assign([target], [:call(call)]) if @entries.has(call.callee) => {
+      return @call_with_frame(target, call, place.state, edit out)
+    }
+    :finish(:call(call)) if @entries.has(call.callee) => {
+      @treatments[call.site] = :jump
+      out.append(@enter(call, place.state))
+    }
+    :finish(value) if @has_frames => out.append([
+      assignment(@result, value),
+      assignment(@step, :apply(:head, [@top_frame()])),
+      Statement { action: :again },
+    ])
+    :branch(condition, yes, no) => {
+      needs_join =
+        (@splits(yes) and syntax.falls_through(yes)) or (@splits(no) and syntax.falls_through(no))
+      join = if needs_join {
+        place.then else @new_state("After the if at line {statement.line}.")
+      } else {
+        none
+      }
+
+      inside = Place { ..place, then: join }
+      out.push(Statement { action: :branch(condition, @block(yes, inside), @block(no, inside)) })
+      if join != place.then { return join }
+    }
+    :repeat(condition, body) if @needs_outer_loop(body) => {
+      top = @new_state("Top of the loop at line {statement.line}.")
+      exit = if syntax.falls_through([statement]) {
+        place.then else @new_state("After the loop at line {statement.line}.")
+      } else {
+        none
+      }
+
+      var turn = List<Statement>()
+      if condition is some(tested) {
+        leave = @go(exit else panic("a while can end"), top)
+        turn.push(Statement { action: :branch(:apply(:invert, [tested]), leave, []) })
+      }
+
+      turn.append(@block(body, Place {
+        state: top,
+        then: top,
+        enclosing: LoopStates { top, exit },
+      }))
+
+      @states[top].body = turn
+      out.append(@go(top, place.state))
+      if exit != place.then { return exit }
+    }
+    :leave =>
+      out.append(@go(place.enclosing?.exit else panic("a break is inside a loop"), place.state))
+    :again =>
+      out.append(@go(place.enclosing?.top else panic("a continue is inside a loop"), place.state))
+    else => out.push(statement)
+  }
+
+  none
+}
+
+fn Merger.go(self, to: Int, from: Int) -> List<Statement> {
+  again = Statement { action: :again }
+  if to == from { [again] } else { [assignment(@step, integer(to)), again] }
+}
+
+fn Merger.enter(self, call: Call, from: Int) -> List<Statement> {
+  passing = @passing(call)
+  jump = @go(@entries[call.callee], from)
+  if passing.targets().is_empty() { jump } else { [passing] + jump }
+}
+
+fn Merger.top_frame(self) -> Expr { :apply(:head, [:variable(@stack)]) }
+
+// Returns the state that resumes after the call.
+fn Merger.call_with_frame(
+  edit self,
+  target: Str,
+  call: Call,
+  from: Int,
+  edit out: List<Statement>,
+) -> Int {
+  saved = @saved_at[call.site]
+  resume = @new_state("Back from {call.callee}, called at line {call.site.line}.")
+  @treatments[call.site] = :frame(resume, saved)
+  frame = Expr.apply(:list, [integer(resume)] + saved.map(name => Expr.variable(name)))
+  out.push(assignment(@stack, :apply(:cons, [frame, :variable(@stack)])))
+  out.append(@enter(call, from))
+
+  var restore = List<Statement>()
+  if not saved.is_empty() {
+    restore.push(Statement { action: :unpack([syntax.discard] + saved, @top_frame()) })
+  }
+
+  restore.push(assignment(@stack, :apply(:tail, [:variable(@stack)])))
+  if target != syntax.discard { restore.push(assignment(target, :variable(@result))) }
+  @states[resume].body = restore
+  resume
+}
+
+fn Merger.functions(edit self, edit function_names: Names) -> List<Function> {
+  var setup = List<Statement>()
+  if @members.size == 1 and @states.size > 1 { setup.push(assignment(@step, integer(0))) }
+  if @has_frames {
+    done = @new_state("The first call has returned.")
+    @states[done].body = [Statement { action: :finish(:variable(@result)) }]
+    setup.push(assignment(@stack, :apply(:list, [:apply(:list, [integer(done)])])))
+  }
+
+  body = setup + [Statement { action: :repeat(none, @dispatch()) }]
+  if @members is [only] { return [with_placeholders(Function { ..only, body })] }
+
+  name = function_names.fresh("{@members[0].name}_group")
+  shared = Set.of(@members.flat_map(member => member.parameters)).keys()
+  [with_placeholders(Function { name, parameters: [@step] + shared, body })]
+    + @members.map(member => {
+      arguments = [integer(@entries[member.name])] + shared.map(parameter => {
+        if member.parameters.has(parameter) { Expr.variable(parameter) } else { integer(0) }
+      })
+
+      call = Call { callee: name, arguments, site: Site { line: 0, column: 0 } }
+      Function { ..member, body: [Statement { action: :finish(:call(call)) }] }
+    })
+}
+
+fn Merger.dispatch(self) -> List<Statement> {
+  var turn = List<Statement>()
+  for number, state in @states {
+    var body = state.body
+    drop_last_continue(edit body)
+    if @states.size == 1 { return body }
+    is_due = Expr.apply(:equal, [:variable(@step), integer(number)])
+    turn.push(Statement { action: :branch(is_due, body, []), note: state.note })
+  }
+
+  turn
+}
+
+// Running off the end of a state is as good as `continue`, since every state tests `step` first.
+fn drop_last_continue(edit block: List<Statement>) {
+  if block.last()?.action is some(:again) {
+    _ = block.pop()
+  } else if not block.is_empty() and edit block[block.size - 1].action is :branch(_, yes, no) {
+    drop_last_continue(edit yes)
+    drop_last_continue(edit no)
+  }
+}
+
+// The checker can't see which states follow which, so a variable that's carried from one to another
+// needs some value at the start. It's never read.
+fn with_placeholders(take function: Function) -> Function {
+  carried =
+    flow.live_variables(function.body).at_start.filter(name => not function.parameters.has(name))
+  if not carried.is_empty() {
+    function.body.insert(0, Statement { action: :assign(carried, carried.map(_ => integer(0))) })
+  }
+
+  function
+}
