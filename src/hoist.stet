@@ -3,7 +3,7 @@
 // still evaluated in the same order, and every path through a function ends with a `return`.
 import ./calls { Group }
 import ./names { Names }
-import ./syntax { Expr, Function, Operator, Statement }
+import ./syntax { Call, Expr, Function, Operator, Statement }
 
 type Hoister { members: Set<Text>, names: Names, line: Int = 0 }
 
@@ -67,7 +67,7 @@ fn Hoister.add_return(self, edit out: List<Statement>, value: Expr, line: Int) {
   if recurses {
     edit action = out[out.size - 1].action
     if action is :assign([target], [call]) and value is :variable(name) and name == target {
-      action = :finish(call)
+      action = :finish(copy call)
       return
     }
 
@@ -82,12 +82,7 @@ fn Hoister.add_return(self, edit out: List<Statement>, value: Expr, line: Int) {
 }
 
 fn Hoister.assign(edit self, target: Str, value: Expr, edit out: List<Statement>) {
-  assigned: Expr = if value is :call(call) {
-    :call(syntax.Call { ..call, arguments: @operands(call.arguments, edit out) })
-  } else {
-    @expr(value, edit out)
-  }
-
+  assigned = if value is :call(call) { @call(call, edit out) } else { @expr(value, edit out) }
   out.push(Statement { line: @line, action: :assign([target], [assigned]) })
 }
 
@@ -97,7 +92,7 @@ fn Hoister.expr(edit self, expr: Expr, edit out: List<Statement>) -> Expr {
   match expr {
     :number(_) | :variable(_) => expr
     :call(call) => {
-      made = Expr.call(syntax.Call { ..call, arguments: @operands(call.arguments, edit out) })
+      made = @call(call, edit out)
       if @members.has(call.callee) { @kept(made, edit out) } else { made }
     }
     :apply(operator, operands) => {
@@ -109,6 +104,14 @@ fn Hoister.expr(edit self, expr: Expr, edit out: List<Statement>) -> Expr {
       :apply(operator, @operands(operands, edit out))
     }
   }
+}
+
+fn Hoister.call(edit self, call: Call, edit out: List<Statement>) -> Expr {
+  :call(Call {
+    callee: call.callee,
+    arguments: @operands(call.arguments, edit out),
+    site: call.site,
+  })
 }
 
 // An operand that comes before a recursive call has to be evaluated before it too.

@@ -4,15 +4,19 @@ import io
 import system
 import ./checker
 import ./machine { Limits, Outcome }
+import ./parser
 import ./syntax { Expr, Mistake, Program }
+import ./translator { Translation }
 
 // Rewrites recursive functions as loops.
 type Command =
+  | rewrite(file: cli.FileOrDash)  // print the program with loops in place of recursion
   | run(file: cli.FileOrDash, call: Text?, RunOptions)  // evaluate CALL, which is main() by default
 
 data RunOptions {
-  stack: Count?,  // allow at most N calls at once
-  steps: Count?,  // stop after N calls and turns of loops
+  rewritten: Bool,  // run the rewritten program
+  stack: Count?,    // allow at most N calls at once
+  steps: Count?,    // stop after N calls and turns of loops
 }
 
 type Count = Int where it >= 0
@@ -37,9 +41,12 @@ fn main() -> u8 {
 
 fn perform(command: Command) {
   match command {
+    :rewrite(file) => print_lines(translate(load(file)).text)
     :run(file, call, options) => {
-      program = load(file)
-      run(program, start_of(call, program), Limits { stack: options.stack, steps: options.steps })
+      source = load(file)
+      start = start_of(call, source)
+      program = if options.rewritten { translate(source).program } else { source }
+      run(program, start, Limits { stack: options.stack, steps: options.steps })
     }
   }
 }
@@ -57,6 +64,16 @@ fn load(file: cli.FileOrDash) -> Program {
       message: "{file.text()}:{mistake.line}: {mistake.message}",
     }
   }
+}
+
+fn translate(source: Program) -> Translation {
+  translator.translate(source) catch _ {
+    fail Failure { exit_code: bad_input, message: "once it's rewritten, {parser.too_deep}" }
+  }
+}
+
+fn print_lines(text: Str) {
+  for line in text.lines() { Console.print(line) }
 }
 
 fn start_of(call: Text?, program: Program) -> Expr {

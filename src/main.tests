@@ -40,3 +40,12 @@ test "bad input exits with 2" with scenarios {
     expect run_command("run tour.rec --stack -1").exit_code == 2
   })
 }
+
+test "what rewrite prints can be run on a shallow stack" with scenarios {
+  with_tool(() => {
+    expected = CommandResult { stdout: "{tour_lines}=> 500500\n" }
+    expect run_command("run - --stack 3", input: run_command("rewrite tour.rec").stdout) == expected
+    expect run_command("run tour.rec --rewritten --stack 3") == expected
+    expect run_command("rewrite -") == CommandResult {}
+  })
+}
