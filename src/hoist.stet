@@ -78,7 +78,7 @@ fn Hoister.add_return(self, edit out: List<Statement>, value: Expr, line: Int) {
     }
   }
 
-  out.push(Statement { line, action: :finish(value) })
+  out.push(Statement { line, action: :finish(copy value) })
 }
 
 fn Hoister.assign(edit self, target: Str, value: Expr, edit out: List<Statement>) {

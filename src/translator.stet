@@ -1,4 +1,5 @@
 // Runs the passes over each recursive group, and puts the program back together.
+import ./acyclic
 import ./calls
 import ./checker
 import ./hoist
@@ -16,6 +17,11 @@ pub type TooDeepOnceRewritten {}
 
 // The source has to have been checked.
 pub fn translate(source: Program) -> Translation {
+  // No function of the result calls itself, directly or through others.
+  claim if succeeds {
+    every chain: List<Text> { not acyclic.is_cycle(result.program, chain) }
+  }
+
   var function_names = names.avoiding(source.functions.map(function => function.name))
   var replacements = Map<Text, List<Function>>()
   for group in calls.groups(source) {
@@ -27,7 +33,21 @@ pub fn translate(source: Program) -> Translation {
 
   functions = source.functions.flat_map(function => replacements.get(function.name) else [function])
   text = printer.program_text(Program { functions })
-  Translation { text, program: read_back(text) }
+  program = read_back(text)
+  if not acyclic.calls_only_downward(program, callees_first(program)) {
+    panic("the rewritten program still recurses")
+  }
+
+  Translation { text, program }
+}
+
+fn callees_first(program: Program) -> acyclic.Ranks {
+  var ranks = acyclic.Ranks()
+  for rank, group in calls.groups(program) {
+    for member in group.members { ranks[member.name] = rank }
+  }
+
+  ranks
 }
 
 fn read_back(text: Str) -> Program {
