@@ -3,6 +3,7 @@ import cli
 import io
 import system
 import ./checker
+import ./comparison { Run }
 import ./machine { Limits, Outcome }
 import ./parser
 import ./syntax { Expr, Mistake, Program }
@@ -12,6 +13,7 @@ import ./translator { Translation }
 type Command =
   | rewrite(file: cli.FileOrDash)  // print the program with loops in place of recursion
   | run(file: cli.FileOrDash, call: Text?, RunOptions)  // evaluate CALL, which is main() by default
+  | compare(file: cli.FileOrDash, call: Text?, CompareOptions)  // evaluate it in both versions
 
 data RunOptions {
   rewritten: Bool,  // run the rewritten program
@@ -19,13 +21,19 @@ data RunOptions {
   steps: Count?,    // stop after N calls and turns of loops
 }
 
+data CompareOptions {
+  steps: Count?,  // stop each version after N calls and turns of loops
+}
+
 type Count = Int where it >= 0
 
 Command is cli.Cli
 RunOptions is cli.Cli
+CompareOptions is cli.Cli
 
 const run_stopped: u8 = 1
 const bad_input: u8 = 2
+const versions_differ: u8 = 3
 
 // Ends the command with a message.
 type Failure { exit_code: u8, message: Text }
@@ -47,6 +55,10 @@ fn perform(command: Command) {
       start = start_of(call, source)
       program = if options.rewritten { translate(source).program } else { source }
       run(program, start, Limits { stack: options.stack, steps: options.steps })
+    }
+    :compare(file, call, options) => {
+      source = load(file)
+      compare(source, start_of(call, source), Limits { steps: options.steps })
     }
   }
 }
@@ -88,6 +100,34 @@ fn run(program: Program, start: Expr, limits: Limits) {
   :returned(returned) = outcome.ending
     else fail Failure { exit_code: run_stopped, message: ending_text(outcome) }
   Console.print("=> {returned.text()}")
+}
+
+fn compare(source: Program, start: Expr, limits: Limits) {
+  translation = translate(source)
+  original = comparison.record(source, start, limits)
+  rewritten = comparison.record(translation.program, start, limits)
+  Console.print("original:  {summary(original)}")
+  Console.print("rewritten: {summary(rewritten)}")
+  match comparison.verdict(original, rewritten) {
+    :agree => Console.print("The two versions agree.")
+    :undecided => fail Failure {
+      exit_code: run_stopped,
+      message: "no verdict, since a run was cut short",
+    }
+    :lines_differ(index) => fail Failure {
+      exit_code: versions_differ,
+      message: "the versions differ at printed line {index + 1}",
+    }
+    :endings_differ => fail Failure {
+      exit_code: versions_differ,
+      message: "the versions end differently",
+    }
+  }
+}
+
+fn summary(recorded: Run) -> Text {
+  printed = recorded.lines.size.with_noun("line", "lines")
+  "call depth {recorded.outcome.deepest}, printed {printed}, {ending_text(recorded.outcome)}"
 }
 
 fn ending_text(outcome: Outcome) -> Text {

@@ -49,3 +49,20 @@ test "what rewrite prints can be run on a shallow stack" with scenarios {
     expect run_command("rewrite -") == CommandResult {}
   })
 }
+
+test "compare runs both versions" with scenarios {
+  with_tool(() => {
+    expect run_command("compare tour.rec") == CommandResult {
+      stdout: """
+        original:  call depth 1003, printed 4 lines, returned 500500
+        rewritten: call depth 3, printed 4 lines, returned 500500
+        The two versions agree.
+
+        """,
+    }
+
+    cut_short = run_command("compare tour.rec 'factorial(-1)' --steps 99")
+    expect cut_short.exit_code == 1
+    expect cut_short.stderr == "loopify: no verdict, since a run was cut short\n"
+  })
+}

@@ -1,0 +1,40 @@
+// Runs two versions of a program, and says whether they did the same.
+import ./machine { Limits, Outcome }
+import ./syntax { Expr, Program }
+
+pub data Run { lines: List<Text>, outcome: Outcome }
+
+pub type Verdict =
+  | agree
+  | undecided  // A limit stopped a run before any difference showed.
+  | lines_differ(index: Int)
+  | endings_differ
+
+pub fn record(program: Program, start: Expr, limits: Limits) -> Run {
+  var lines = List<Text>()
+  outcome = machine.run(program, start, limits, line => lines.push(line))
+  Run { lines, outcome }
+}
+
+fn Run.was_cut_short(self) -> Bool { @outcome.ending is :stack_full | :out_of_steps }
+
+// Two runs that fail after the same lines agree, whatever their errors are.
+pub fn verdict(a: Run, b: Run) -> Verdict {
+  claim if result is :agree { a.lines == b.lines }
+
+  (shorter, longer) = if a.lines.size <= b.lines.size { (a, b) } else { (b, a) }
+  for index, line in shorter.lines {
+    if line != longer.lines[index] { return :lines_differ(index) }
+  }
+
+  if shorter.lines.size < longer.lines.size and not shorter.was_cut_short() {
+    return :lines_differ(shorter.lines.size)
+  }
+
+  if a.was_cut_short() or b.was_cut_short() { return :undecided }
+  match (a.outcome.ending, b.outcome.ending) {
+    (:returned(x), :returned(y)) if x.equals(y) => :agree
+    (:failed(_, _), :failed(_, _)) => :agree
+    else => :endings_differ
+  }
+}
