@@ -1,0 +1,144 @@
+// Decides, for each recursive call that isn't final, whether the work that waits for it may be done
+// first, on an accumulator.
+//
+// That moves the work ahead of everything that the call does. So the work mustn't print or loop,
+// and if it may fail, the call mustn't print. Then a run that fails still fails after the same
+// lines.
+import ./knowledge { Facts, Kind, Knowledge }
+import ./syntax { Call, Expr, Function, Operator, Site, Statement }
+
+// One thing that's done to the call's value r.
+pub type Operation =
+  | add(Expr)       // e + r, or r + e
+  | subtract(Expr)  // r - e
+  | multiply(Expr)  // e * r, or r * e
+  | negate          // -r
+  | cons(Expr)      // e :: r
+  | prepend(Expr)   // e ++ r
+  | append(Expr)    // r ++ e
+
+pub type Obstacle =
+  | more_work
+  | value_unused
+  | value_reused
+  | operator(Operator)
+  | passed_to(function: Text)
+  | may_print(Expr)
+  | may_not_end(Expr)
+  | may_fail_before_printing(Expr)
+  | may_not_be_list(Expr)
+  | doubtful_return(line: Int, Kind)
+
+// The outermost operation is first.
+pub data Plan { operations: List<Operation>, may_fail_sooner: Bool }
+
+pub type Decision = accumulate(Plan) | keep_frame(Obstacle)
+
+type Planner { knowledge: read Knowledge, doubtful_lines: Map<Kind, Int> }
+
+// The members have to be hoisted, and known to `knowledge`.
+pub fn decisions(members: [Function], edit known: Knowledge) -> Map<Site, Decision> {
+  var doubtful_lines = Map<Kind, Int>()
+  for kind in Kind.all {
+    if known.doubtful_return(members, kind) is some(line) { doubtful_lines[kind] = line }
+  }
+
+  planner = Planner { knowledge: known, doubtful_lines }
+  names = Set.of(members.map(member => member.name))
+  var decided = Map<Site, Decision>()
+  for member in members {
+    known.each_with_facts(member.body, (rest, facts) => {
+      if rest[0].action is :assign([target], [:call(call)]) and names.has(call.callee) {
+        decided[call.site] = Decision.accumulate(
+          planner.plan(target, call, rest[1..], facts)
+        ) catch obstacle {
+          Decision.keep_frame(obstacle)
+        }
+      }
+    })
+  }
+
+  decided
+}
+
+fn Planner.plan(self, target: Str, call: Call, following: [Statement], before: Facts) -> Plan {
+  some(:finish(returned)) = following.first()?.action else fail Obstacle.more_work
+  uses = syntax.variables_in(returned).count(name => name == target)
+  if uses == 0 { fail Obstacle.value_unused }
+  if uses > 1 { fail Obstacle.value_reused }
+  operations = operations_on(target, returned)
+
+  // The loop applies the accumulator even to the value of a call that had nothing waiting for it,
+  // as in `0 + x`, and that mustn't fail.
+  for operation in operations {
+    if operation.kind_of_returns() is some(kind) and @doubtful_lines.get(kind) is some(line) {
+      fail Obstacle.doubtful_return(line, kind)
+    }
+  }
+
+  // Where the arguments show a variable's kind, any other kind would have failed there anyway.
+  var facts = copy before
+  if not call.arguments.any(argument => @knowledge.may_print(argument)) {
+    knowledge.learn(:call(call), edit facts)
+  }
+
+  var may_fail_sooner = false
+  for operation in operations {
+    operand = operation.operand() else continue
+    if @knowledge.may_print(operand) { fail Obstacle.may_print(operand) }
+    if @knowledge.may_not_end(operand) { fail Obstacle.may_not_end(operand) }
+    kind = @knowledge.kind_of(operand, facts)
+
+    // `[] ++ 5` is 5, but the suffix would be `5 ++ []`, which fails.
+    if operation is :append(_) and kind != Kind.list { fail Obstacle.may_not_be_list(operand) }
+    fits = operation is :cons(_) or kind == operation.kind()
+    if not fits or @knowledge.may_fail(operand, facts) {
+      if @knowledge.may_print(:call(call)) { fail Obstacle.may_fail_before_printing(operand) }
+      may_fail_sooner = true
+    }
+  }
+
+  Plan { operations, may_fail_sooner }
+}
+
+// Follows `returned` down to the one place where it reads `target`.
+fn operations_on(target: Str, returned: Expr) -> List<Operation> {
+  if returned is :call(call) { fail Obstacle.passed_to(call.callee) }
+  :apply(operator, operands) = returned else return []
+  at = operands.find_where(operand => syntax.variables_in(operand).has(target))
+    else panic("it's read")
+  outer: List<Operation> = match (operator, at) {
+    (:add, _) => [:add(operands[1 - at])]
+    (:multiply, _) => [:multiply(operands[1 - at])]
+    (:subtract, 0) => [:subtract(operands[1])]
+    (:subtract, _) => [:add(operands[0]), :negate]
+    (:negate, _) => [:negate]
+    (:cons, 1) => [:cons(operands[0])]
+    (:append, 0) => [:append(operands[1])]
+    (:append, _) => [:prepend(operands[0])]
+    else => fail Obstacle.operator(operator)
+  }
+
+  inner = operations_on(target, operands[at])
+  if inner.any(operation => operation.kind() != outer[0].kind()) {
+    fail Obstacle.operator(operator)
+  }
+
+  outer + inner
+}
+
+fn Operation.operand(self) -> Expr? {
+  match self {
+    :add(e) | :subtract(e) | :multiply(e) | :cons(e) | :prepend(e) | :append(e) => e
+    :negate => none
+  }
+}
+
+fn Operation.kind(self) -> Kind {
+  if self is :cons(_) | :prepend(_) | :append(_) { :list } else { :integer }
+}
+
+// What all the group's returns have to give. An empty prefix leaves any value alone.
+fn Operation.kind_of_returns(self) -> Kind? {
+  if self is :cons(_) | :prepend(_) { none } else { @kind() }
+}

@@ -1,0 +1,59 @@
+import ./calls
+import ./checker
+import ./hoist
+import ./parser
+
+const helpers = `fn say(x) { print x; x } fn same(x) { x } fn spin(x) { while x {} }`
+
+// The decision for the last call of f that isn't final.
+fn decision(base: Str, rest: Str) -> Decision {
+  source = "{helpers} fn f(n, x) \{ if n == 0 \{ return {base} }; {rest} }"
+  var known = Knowledge(), decided = List<Decision>()
+  for group in calls.groups(checker.read_program(source)) {
+    members = hoist.hoisted(group)
+    known.add(members, group.is_recursive)
+    decided.append(decisions(members, edit known).values())
+  }
+
+  decided.last() else panic("f calls itself")
+}
+
+fn e(text: Str) -> Expr { parser.parse_expression(text) }
+
+fn sure(take operations: List<Operation>) -> Decision {
+  :accumulate(Plan { operations, may_fail_sooner: false })
+}
+
+test "pending arithmetic and list building can accumulate" {
+  expect decision("1", "print n; n * f(n - 1, x)") == sure([:multiply(e("n"))])
+  expect decision("0", "3 - f(n - 1, x) * 2") == sure([:add(e("3")), :negate, :multiply(e("2"))])
+  expect decision("0", "x = f(n - 1, x); x - n / 2") == sure([:subtract(e("n / 2"))])
+  expect decision("x", "print x; x :: f(n - 1, x)") == sure([:cons(e("x"))])
+  expect decision("[]", "f(n - 1, x) ++ [n]") == sure([:append(e("[n]"))])
+}
+
+test "work that may fail moves only ahead of calls that print nothing" {
+  expect decision("0", "x + f(n - 1, x)")
+    == :accumulate(Plan { operations: [:add(e("x"))], may_fail_sooner: true })
+  expect decision("0", "f(n - 1, x) + same(x)") is :accumulate(_)
+  expect decision("say(0) + 0", "x + f(n - 1, x)") == :keep_frame(:may_fail_before_printing(e("x")))
+  expect decision("0", "print n; f(n - 1, x) + 1 / n")
+    == :keep_frame(:may_fail_before_printing(e("1 / n")))
+  expect decision("0", "x + f(say(0), -x)") == :keep_frame(:may_fail_before_printing(e("x")))
+}
+
+test "anything else keeps its frame" {
+  expect decision("0", "f(n - 1, x); print n") == :keep_frame(:more_work)
+  expect decision("0", "f(n - 1, x); n") == :keep_frame(:value_unused)
+  expect decision("0", "x = f(n - 1, x); x * x") == :keep_frame(:value_reused)
+  expect decision("0", "f(n - 1, x) / 2") == :keep_frame(:operator(:divide))
+  expect decision("[]", "f(n - 1, x) :: []") == :keep_frame(:operator(:cons))
+  expect decision("0", "1 + (n :: f(n - 1, x))") == :keep_frame(:operator(:add))
+  expect decision("0", "same(f(n - 1, x))") == :keep_frame(:passed_to("same"))
+  expect decision("0", "f(n - 1, x) + say(n)") is :keep_frame(:may_print(_))
+  expect decision("0", "f(n - 1, x) + spin(n)") is :keep_frame(:may_not_end(_))
+  expect decision("[]", "f(n - 1, x) ++ x ++ []") is :accumulate(_)
+  expect decision("[]", "[] ++ (f(n - 1, x) ++ x)") == :keep_frame(:doubtful_return(1, :list))
+  expect decision("[]", "(f(n - 1, x) ++ x) ++ []") == :keep_frame(:may_not_be_list(e("x")))
+  expect decision("x", "1 + f(n - 1, x)") == :keep_frame(:doubtful_return(1, :integer))
+}
