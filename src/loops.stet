@@ -35,7 +35,8 @@ type Merger {
   treatments: Map<Site, Treatment> = Map(),
 }
 
-pub fn merged(members: [Function], edit function_names: Names) -> Merged {
+// `starts` has the parameters that were added for accumulators, which the loop sets up for itself.
+pub fn merged(members: [Function], starts: Map<Text, Expr>, edit function_names: Names) -> Merged {
   var variables = names.avoiding_variables_of(members)
   var merger = Merger {
     members,
@@ -56,7 +57,7 @@ pub fn merged(members: [Function], edit function_names: Names) -> Merged {
     merger.states[entry].body = body
   }
 
-  functions = merger.functions(edit function_names)
+  functions = merger.functions(starts, edit function_names)
   Merged { functions, treatments: merger.treatments }
 }
 
@@ -236,8 +237,13 @@ fn Merger.call_with_frame(
   resume
 }
 
-fn Merger.functions(edit self, edit function_names: Names) -> List<Function> {
-  var setup = List<Statement>()
+fn Merger.functions(
+  edit self,
+  starts: Map<Text, Expr>,
+  edit function_names: Names,
+) -> List<Function> {
+  for edit member in @members { member.parameters.retain(name => not starts.has(name)) }
+  var setup = starts.map((name, value) => assignment(name, value))
   if @members.size == 1 and @states.size > 1 { setup.push(assignment(@step, integer(0))) }
   if @has_frames {
     done = @new_state("The first call has returned.")

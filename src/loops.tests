@@ -4,7 +4,7 @@ import ./printer
 
 fn merged_first_group(source: Str) -> Merged {
   var function_names = names.avoiding([])
-  merged(hoist.hoisted(calls.groups(checker.read_program(source))[0]), edit function_names)
+  merged(hoist.hoisted(calls.groups(checker.read_program(source))[0]), Map(), edit function_names)
 }
 
 fn rewritten(source: Str) -> Text {

@@ -82,6 +82,7 @@ fn Planner.plan(self, target: Str, call: Call, following: [Statement], before: F
     knowledge.learn(:call(call), edit facts)
   }
 
+  call_may_print = @knowledge.may_print(:call(call))
   var may_fail_sooner = false
   for operation in operations {
     operand = operation.operand() else continue
@@ -93,7 +94,7 @@ fn Planner.plan(self, target: Str, call: Call, following: [Statement], before: F
     if operation is :append(_) and kind != Kind.list { fail Obstacle.may_not_be_list(operand) }
     fits = operation is :cons(_) or kind == operation.kind()
     if not fits or @knowledge.may_fail(operand, facts) {
-      if @knowledge.may_print(:call(call)) { fail Obstacle.may_fail_before_printing(operand) }
+      if call_may_print { fail Obstacle.may_fail_before_printing(operand) }
       may_fail_sooner = true
     }
   }

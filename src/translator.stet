@@ -1,16 +1,28 @@
 // Runs the passes over each recursive group, and puts the program back together.
+import ./accumulators
 import ./acyclic
-import ./calls
+import ./calls { Group }
 import ./checker
 import ./hoist
+import ./knowledge { Knowledge }
 import ./loops
 import ./names
 import ./parser
+import ./pending
 import ./printer
-import ./syntax { Function, Mistake, Program }
+import ./syntax { Function, Mistake, Program, Site }
 
 // `program` is read back from `text`, so what runs is what the programmer is shown.
-pub data Translation { text: Text, program: Program }
+pub data Translation { text: Text, program: Program, groups: List<RewrittenGroup> }
+
+// What each pass made of a recursive group.
+pub data RewrittenGroup {
+  source: Group,
+  hoisted: List<Function>,
+  decisions: Map<Site, pending.Decision>,
+  accumulated: accumulators.Accumulated,
+  merged: loops.Merged,
+}
 
 // The loops add a few levels, which takes code that was just shallow enough over the limit.
 pub type TooDeepOnceRewritten {}
@@ -22,13 +34,11 @@ pub fn translate(source: Program) -> Translation {
     every chain: List<Text> { not acyclic.is_cycle(result.program, chain) }
   }
 
-  var function_names = names.avoiding(source.functions.map(function => function.name))
+  groups = rewritten_groups(source)
   var replacements = Map<Text, List<Function>>()
-  for group in calls.groups(source) {
-    if not group.is_recursive { continue }
-    merged = loops.merged(hoist.hoisted(group), edit function_names)
-    for member in group.members { replacements[member.name] = [] }
-    replacements[group.members[0].name] = merged.functions
+  for group in groups {
+    for name in group.source.names() { replacements[name] = [] }
+    replacements[group.source.members[0].name] = group.merged.functions
   }
 
   functions = source.functions.flat_map(function => replacements.get(function.name) else [function])
@@ -38,7 +48,23 @@ pub fn translate(source: Program) -> Translation {
     panic("the rewritten program still recurses")
   }
 
-  Translation { text, program }
+  Translation { text, program, groups }
+}
+
+fn rewritten_groups(source: Program) -> List<RewrittenGroup> {
+  var function_names = names.avoiding(source.functions.map(function => function.name))
+  var known = Knowledge(), groups = List<RewrittenGroup>()
+  for group in calls.groups(source) {
+    hoisted = hoist.hoisted(group)
+    known.add(hoisted, group.is_recursive)
+    if not group.is_recursive { continue }
+    decisions = pending.decisions(hoisted, edit known)
+    accumulated = accumulators.introduced(hoisted, decisions)
+    merged = loops.merged(accumulated.members, accumulated.starts, edit function_names)
+    groups.push(RewrittenGroup { source: group, hoisted, decisions, accumulated, merged })
+  }
+
+  groups
 }
 
 fn callees_first(program: Program) -> acyclic.Ranks {
