@@ -4,6 +4,7 @@ import io
 import system
 import ./checker
 import ./comparison { Run }
+import ./explanation
 import ./machine { Limits, Outcome }
 import ./parser
 import ./syntax { Expr, Mistake, Program }
@@ -12,6 +13,7 @@ import ./translator { Translation }
 // Rewrites recursive functions as loops.
 type Command =
   | rewrite(file: cli.FileOrDash)  // print the program with loops in place of recursion
+  | explain(file: cli.FileOrDash)  // say what's done with each recursive call, and why
   | run(file: cli.FileOrDash, call: Text?, RunOptions)  // evaluate CALL, which is main() by default
   | compare(file: cli.FileOrDash, call: Text?, CompareOptions)  // evaluate it in both versions
 
@@ -50,6 +52,10 @@ fn main() -> u8 {
 fn perform(command: Command) {
   match command {
     :rewrite(file) => print_lines(translate(load(file)).text)
+    :explain(file) => {
+      source = load(file)
+      print_lines(explanation.explain(source, translate(source)))
+    }
     :run(file, call, options) => {
       source = load(file)
       start = start_of(call, source)

@@ -2,10 +2,16 @@
 import server/scenarios { CommandResult, run_command }
 
 const tour: [u8] = embed "../examples/tour.rec"
+const classics: [u8] = embed "../examples/classics.rec"
 const tour_lines = "21 15511210043330985984000000 0\n1\n2\n3\n"
 
 fn with_tool(scene: fn()) {
-  scenarios.run(main, autostart: false, files: [("tour.rec", tour)], scene)
+  scenarios.run(
+    main,
+    autostart: false,
+    files: [("tour.rec", tour), ("classics.rec", classics)],
+    scene,
+  )
 }
 
 fn refusal(exit_code: u8, message: Str) -> CommandResult {
@@ -64,5 +70,24 @@ test "compare runs both versions" with scenarios {
     cut_short = run_command("compare tour.rec 'factorial(-1)' --steps 99")
     expect cut_short.exit_code == 1
     expect cut_short.stderr == "loopify: no verdict, since a run was cut short\n"
+  })
+}
+
+test "the classics give their known answers on a shallow stack" with scenarios {
+  with_tool(() => {
+    expect run_command("run classics.rec --rewritten --stack 3") == CommandResult {
+      stdout: "1 1 2\n2 1 3\n1 2 3\n[1, 1, 2, 3, 4, 5, 6, 9]\n7\n8\n=> [6765, 9, 15, 3]\n",
+    }
+
+    failing = run_command("run classics.rec 'noisy_total([[], 2])' --rewritten")
+    expect (failing.exit_code, failing.stdout) == (1, "[]\n2\n")
+  })
+}
+
+test "explain says what became of each call" with scenarios {
+  with_tool(() => {
+    expect run_command("explain -", input: `fn f() { f() }`) == CommandResult {
+      stdout: "f calls itself.\n  line 1: f()\n    Jump: it's the last thing that f does.\n",
+    }
   })
 }

@@ -11,6 +11,12 @@ fn function_text(function: Function) -> Text {
   out + "\n"
 }
 
+pub fn statement_text(statement: Statement) -> Text {
+  var out = ""
+  add_statement(edit out, statement, "")
+  out
+}
+
 fn add_block(edit out: Text, block: [Statement], indent: Str) {
   out.add("\{\n")
   inner = "{indent}  "

@@ -1,0 +1,129 @@
+// Says what was done with each recursive call, and why, from what the passes recorded.
+import ./calls
+import ./pending { Obstacle }
+import ./printer { expr_text }
+import ./syntax { Call, Function, Program }
+import ./translator { RewrittenGroup, Translation }
+
+pub fn explain(source: Program, translation: Translation) -> Text {
+  var sections = translation.groups
+    .sorted_by(group => group.source.members[0].line)
+    .map(group => group_text(group))
+  recursive = Set.of(translation.groups.flat_map(group => group.source.names()))
+  plain = source.functions.map(function => function.name).filter(name => not recursive.has(name))
+  if not plain.is_empty() {
+    sections.push("Not recursive, and so not changed: {listed(plain)}.\n")
+  }
+
+  sections.join("\n")
+}
+
+fn listed(words: [Text]) -> Text {
+  if words.size < 2 { return words.join("") }
+  "{words[..words.size - 1].join(", ")} and {words[words.size - 1]}"
+}
+
+fn group_text(group: RewrittenGroup) -> Text {
+  names = group.source.names()
+  var out = if names is [only] {
+    "{only} calls itself.\n"
+  } else {
+    "{listed(names)} call one another, and now share the loop in {group.merged.functions[0].name}.\n"
+  }
+
+  members = Set.of(names)
+  for index, member in group.source.members {
+    temporaries = temporaries_of(member, group.hoisted[index])
+    for call in calls.in_block(member.body) {
+      if not members.has(call.callee) { continue }
+      out.add("  line {call.site.line}: {printer.call_text(call)}\n")
+      for line in choice_lines(call, member.name, group, temporaries) { out.add("    {line}\n") }
+    }
+  }
+
+  out
+}
+
+// What each variable that hoisting added stands for, in words that can follow "t1 is".
+fn temporaries_of(member: Function, hoisted: Function) -> Map<Text, Text> {
+  var own = Set<Text>(), meanings = Map<Text, Text>()
+  syntax.each_statement(member.body, statement => own.extend(statement.targets()))
+  as_written = Map.of(calls.in_block(member.body), call => (call.site, printer.call_text(call)))
+  syntax.each_statement(hoisted.body, statement => {
+    if statement.action is :assign([target], [value]) and not own.has(target) {
+      meanings[target] = if meanings.has(target) {
+        "the value of a conditional at line {statement.line}"
+      } else if value is :call(call) {
+        as_written[call.site]
+      } else {
+        expr_text(value)
+      }
+    }
+  })
+
+  meanings
+}
+
+fn choice_lines(
+  call: Call,
+  caller: Str,
+  group: RewrittenGroup,
+  temporaries: Map<Text, Text>,
+) -> List<Text> {
+  decision = group.decisions.get(call.site)
+  var lines = List<Text>(), mentioned = List<Text>()
+  match (group.merged.treatments[call.site], decision) {
+    (:jump, none) => lines.push("Jump: it's the last thing that {caller} does.")
+    (:jump, some(:accumulate(plan))) => {
+      updates = group.accumulated.updates[call.site]
+      lines.push(
+        "Accumulator: {updates.map(update => printer.statement_text(update)).join("; ")}, and then a jump."
+      )
+      lines.push(
+        if plan.may_fail_sooner {
+          "That may fail sooner than it did, but the call prints nothing, so no line is lost."
+        } else {
+          "Doing that before the call can't print anything or add a way to fail."
+        }
+      )
+
+      mentioned = updates
+        .flat_map(update => update.expressions())
+        .flat_map(value => syntax.variables_in(value))
+    }
+    (:frame(resume, saved), some(:keep_frame(obstacle))) => {
+      lines.push("Frame: {reason(obstacle)}.")
+      held = if saved.is_empty() { "no variables" } else { listed(saved) }
+      lines.push("It saves {held}, and resumes at step {resume}.")
+      mentioned = saved
+    }
+    else => panic("a call gets a frame exactly when it has an obstacle")
+  }
+
+  for name in Set.of(mentioned) {
+    if temporaries.get(name) is some(meaning) { lines.push("Here {name} is {meaning}.") }
+  }
+
+  lines
+}
+
+fn reason(obstacle: Obstacle) -> Text {
+  match obstacle {
+    :more_work => "more work follows the call"
+    :value_unused => "something else is returned after the call"
+    :value_reused => "its value is used more than once"
+    :operator(operator) => "an accumulator can't stand for the pending {operator_words(operator)}"
+    :passed_to(function) => "its value goes into a call of {function}"
+    :may_print(operand) => "{expr_text(operand)} may print, so it has to wait for the call"
+    :may_not_end(operand) => "{expr_text(operand)} may never end, so it has to wait for the call"
+    :may_fail_before_printing(operand) =>
+      "using {expr_text(operand)} may fail, and the call may print first"
+    :may_not_be_list(operand) =>
+      "an accumulator would need {expr_text(operand)} to be a list, and it may not be"
+    :doubtful_return(line, kind) => "an accumulator would need {kind.noun} from every return, and the one at line {line} may give something else"
+  }
+}
+
+fn operator_words(operator: syntax.Operator) -> Text {
+  if operator is :list { "list" } else { "'{operator.spelling}'" }
+}

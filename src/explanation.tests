@@ -1,0 +1,109 @@
+import ./checker
+import ./samples
+
+fn explained(text: Str) -> Text {
+  source = checker.read_program(text)
+  explain(source, translator.translate(source))
+}
+
+test "each call gets its choice and the reason" {
+  source = """
+    fn main() \{ a(3) }
+    fn a(n) \{ if n == 0 \{ 1 } else \{ b(n - 1) } }
+    fn b(n) \{
+      print n
+      a(n) + a(n)
+    }
+    fn total(xs) \{ if xs \{ head(xs) + total(tail(xs)) } }
+    """
+
+  expect explained(source) == """
+    a and b call one another, and now share the loop in a_group.
+      line 2: b(n - 1)
+        Jump: it's the last thing that a does.
+      line 5: a(n)
+        Frame: more work follows the call.
+        It saves n and sum, and resumes at step 2.
+      line 5: a(n)
+        Accumulator: sum = sum + t2, and then a jump.
+        Doing that before the call can't print anything or add a way to fail.
+        Here t2 is a(n).
+
+    total calls itself.
+      line 7: total(tail(xs))
+        Accumulator: sum = sum + t1, and then a jump.
+        That may fail sooner than it did, but the call prints nothing, so no line is lost.
+        Here t1 is head(xs).
+
+    Not recursive, and so not changed: main.
+
+    """
+}
+
+test "a frame's reason names what's in the way" {
+  (body, reason) = each(
+    ("f(n); 1", "something else is returned after the call."),
+    ("n = f(n); n + n", "its value is used more than once."),
+    ("[f(n)]", "an accumulator can't stand for the pending list."),
+    ("f(n) % 2", "an accumulator can't stand for the pending '%'."),
+    ("say(f(n))", "its value goes into a call of say."),
+    ("f(n) + say(1)", "say(1) may print, so it has to wait for the call."),
+    ("f(n) + spin()", "spin() may never end, so it has to wait for the call."),
+    ("print; f(n) + n", "using n may fail, and the call may print first."),
+    ("(f(n) ++ n) ++ []", "an accumulator would need n to be a list, and it may not be."),
+    (
+      "if n \{ n } else \{ -f(n) }",
+      "an accumulator would need an integer from every return, and the one at line 1 may give something else.",
+    ),
+  )
+
+  expect explained("fn f(n) \{ {body} } fn say(x) \{ print x } fn spin() \{ loop \{} }")
+    .contains("Frame: {reason}\n")
+}
+
+test "the explanation covers every call, and its frames are those in the printed program" (
+  seed: Int,
+) {
+  source = checker.read_program(samples.program(seed))
+  translation = translator.translate(source)
+  explanation = explain(source, translation)
+  recursive_calls = calls.groups(source).sum(group => {
+    group.members.sum(
+      member => calls.in_block(member.body).count(call => group.names().has(call.callee))
+    )
+  })
+
+  expect ["Jump: ", "Accumulator: ", "Frame: "].sum(choice => explanation.count(choice))
+    == recursive_calls
+
+  // Each frame is written as in "[2, n, sum]".
+  told = explanation.lines().filter_map(line => {
+    (held, step) = (try line.strip_prefix("    It saves ")).cut_text(", and resumes at step ")
+    variables = if held == "no variables" { "" } else { ", {held.replace(" and ", ", ")}" }
+    "[{(try step).trim_suffix(".")}{variables}]"
+  })
+
+  var pushed = List<Text>()
+  for function in translation.program.functions {
+    stack = stack_variable(function) else continue
+    syntax.each_statement(function.body, statement => {
+      if statement.action is :assign([target], [:apply(:cons, [frame, _])]) and target == stack {
+        pushed.push(expr_text(frame))
+      }
+    })
+  }
+
+  expect told.sorted() == pushed.sorted()
+}
+
+// The variable that's set to `[[N]]` before the function's loop.
+fn stack_variable(function: Function) -> Text? {
+  if function.body.last()?.action is not some(:repeat(none, _)) { return none }
+  for statement in function.body {
+    if statement.action is :assign([target], [:apply(:list, [:apply(:list, [:number(_)])])]) {
+      return target
+    }
+  }
+
+  none
+}
