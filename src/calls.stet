@@ -7,11 +7,20 @@ import ./syntax { Call, Expr, Function, Program, Statement }
 pub data Group { members: List<Function>, is_recursive: Bool }
 
 // The calls in an expression, in the order in which they'd be made.
-pub fn in_expr(expr: Expr) -> List<Call> {
+fn in_expr(expr: Expr) -> List<Call> {
   match expr {
     :number(_) | :variable(_) => []
     :apply(_, operands) => operands.flat_map(operand => in_expr(operand))
     :call(call) => call.arguments.flat_map(argument => in_expr(argument)) + [call]
+  }
+}
+
+pub fn has_callee(expr: Expr, matches: fn(Str) -> Bool) -> Bool {
+  match expr {
+    :number(_) | :variable(_) => false
+    :apply(_, operands) => operands.any(operand => has_callee(operand, matches))
+    :call(call) =>
+      matches(call.callee) or call.arguments.any(argument => has_callee(argument, matches))
   }
 }
 

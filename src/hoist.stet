@@ -21,7 +21,7 @@ pub fn hoisted(group: Group) -> List<Function> {
 }
 
 fn Hoister.recurses(self, expr: Expr) -> Bool {
-  calls.in_expr(expr).any(call => @members.has(call.callee))
+  calls.has_callee(expr, callee => @members.has(callee))
 }
 
 fn Hoister.block(edit self, block: [Statement]) -> List<Statement> {

@@ -115,11 +115,11 @@ pub fn Knowledge.may_fail(self, expr: Expr, facts: Facts) -> Bool {
 }
 
 pub fn Knowledge.may_print(self, expr: Expr) -> Bool {
-  calls.in_expr(expr).any(call => @summaries[call.callee].may_print)
+  calls.has_callee(expr, callee => @summaries[callee].may_print)
 }
 
 pub fn Knowledge.may_not_end(self, expr: Expr) -> Bool {
-  calls.in_expr(expr).any(call => @summaries[call.callee].may_not_end)
+  calls.has_callee(expr, callee => @summaries[callee].may_not_end)
 }
 
 // Adds what follows from the expression's not failing, as that n is an integer from `n - 1`.

@@ -251,20 +251,21 @@ fn Merger.functions(
     setup.push(assignment(@stack, :apply(:list, [:apply(:list, [integer(done)])])))
   }
 
-  body = setup + [Statement { action: :repeat(none, @dispatch()) }]
-  if @members is [only] { return [with_placeholders(Function { ..only, body })] }
+  shared = Set.of(@members.flat_map(member => member.parameters)).keys()
+  body = @placeholders(shared + starts.keys() + [@step, @stack])
+    + setup
+    + [Statement { action: :repeat(none, @dispatch()) }]
+  if @members is [only] { return [Function { ..only, body }] }
 
   name = function_names.fresh("{@members[0].name}_group")
-  shared = Set.of(@members.flat_map(member => member.parameters)).keys()
-  [with_placeholders(Function { name, parameters: [@step] + shared, body })]
-    + @members.map(member => {
-      arguments = [integer(@entries[member.name])] + shared.map(parameter => {
-        if member.parameters.has(parameter) { Expr.variable(parameter) } else { integer(0) }
-      })
-
-      call = Call { callee: name, arguments, site: Site { line: 0, column: 0 } }
-      Function { ..member, body: [Statement { action: :finish(:call(call)) }] }
+  [Function { name, parameters: [@step] + shared, body }] + @members.map(member => {
+    arguments = [integer(@entries[member.name])] + shared.map(parameter => {
+      if member.parameters.has(parameter) { Expr.variable(parameter) } else { integer(0) }
     })
+
+    call = Call { callee: name, arguments, site: Site { line: 0, column: 0 } }
+    Function { ..member, body: [Statement { action: :finish(:call(call)) }] }
+  })
 }
 
 fn Merger.dispatch(self) -> List<Statement> {
@@ -291,13 +292,14 @@ fn drop_last_continue(edit block: List<Statement>) {
 }
 
 // The checker can't see which states follow which, so a variable that's carried from one to another
-// needs some value at the start. It's never read.
-fn with_placeholders(take function: Function) -> Function {
-  carried =
-    flow.live_variables(function.body).at_start.filter(name => not function.parameters.has(name))
-  if not carried.is_empty() {
-    function.body.insert(0, Statement { action: :assign(carried, carried.map(_ => integer(0))) })
+// needs some value at the start. That value is never read.
+fn Merger.placeholders(self, have_values: [Text]) -> List<Statement> {
+  var carried = Set<Text>()
+  for state in @states {
+    carried.extend(flow.live_variables([Statement { action: :repeat(none, state.body) }]).at_start)
   }
 
-  function
+  carried.remove_all(Set.of(have_values))
+  if carried.is_empty() { return [] }
+  [Statement { action: :assign(carried.keys().sorted(), carried.map(_ => integer(0))) }]
 }
