@@ -215,11 +215,11 @@ fn Writer.call(edit self, callee: Signature, depth: Int) -> Text {
   "{callee.name}({arguments.join(", ")})"
 }
 
-// The lines that main prints, and then its value or its error. Returns none if it runs out of
+// The lines that a call prints, and then its value or its error. Returns none if it runs out of
 // steps.
-pub fn observe(checked: Program, steps: Int = 1_000_000) -> List<Text>? {
+pub fn observe(checked: Program, call: Str = "main()", steps: Int = 1_000_000) -> List<Text>? {
   var lines = List<Text>()
-  start = checker.read_expression("main()", checked)
+  start = checker.read_expression(call, checked)
   match machine.run(checked, start, machine.Limits { steps }, line => lines.push(line)).ending {
     :returned(returned) => lines + ["=> {returned.text()}"]
     :failed(_, message) => lines + ["error: {message}"]

@@ -1,16 +1,84 @@
+import ./flow
 import ./samples
 
-test "a rewritten program prints, returns and fails as the original does" (seed: Int) {
-  source = checker.read_program(samples.program(seed))
-  expected = samples.observe(source, steps: 2_000) else return
+// Only an accumulator may change which error a failing run ends with.
+fn expect_same_runs(text: Str, starts: [Str]) {
+  source = checker.read_program(text)
   translation = translate(source)
-  actual = samples.observe(translation.program) else panic("the rewritten program doesn't end")
   uses_accumulator = translation.groups.any(group => not group.accumulated.starts.is_empty())
-  if uses_accumulator and expected[expected.size - 1].starts_with("error") {
-    expect actual[..actual.size - 1] == expected[..expected.size - 1]
-    expect actual[actual.size - 1].starts_with("error")
-  } else {
-    expect actual == expected
+  for start in starts {
+    var expected = samples.observe(source, start, steps: 2_000) else continue
+    actual =
+      samples.observe(translation.program, start) else panic("the rewritten program doesn't end")
+    if uses_accumulator and [expected, actual].all(run => run[run.size - 1].starts_with("error")) {
+      expected[expected.size - 1] = actual[actual.size - 1]
+    }
+
+    expect (text, start, actual) == (text, start, expected)
+  }
+}
+
+test "a rewritten program prints, returns and fails as the original does" (seed: Int) {
+  for offset in 0..5 {
+    expect_same_runs(samples.program(seed +% offset), ["main()"])
+  }
+}
+
+// R stands for what's waited for, and E for the other operand.
+const pending_forms = [
+  "R + E", "E + R", "R - E", "E - R", "R * E", "E * R", "-R", "E :: R", "E ++ R", "R ++ E",
+]
+
+test "two pending operations behave the same, with operands of any kind, beside any printing" {
+  set_time_limit(120s)
+  outer = each(pending_forms)
+  base = each("1", "[7]", "[]", "x")
+  starts = ["f(0, [4])", "f(0, 3)", "f(2, 3)", "f(2, [4])", "f(2, [])"]
+  for (before, call) in [
+    ("", "f(n - 1, x)"),
+    ("print n;", "f(n - 1, x)"),
+    ("", "f(say(n) - 1, -x)"),
+  ] {
+    for outer_operand in ["n", "x", "[n]", "head(x)", "say(n)"] {
+      for inner in [
+        "R", "R * 2", "3 - R", "R - n", "n :: R", "[n, 8] ++ R", "R ++ [n, 9]", "R ++ x",
+      ] {
+        returned = outer.replace("E", outer_operand).replace("R", "({inner.replace("R", call)})")
+        function = "fn f(n, x) \{ if n == 0 \{ return {base} }; {before} {returned} }"
+        expect_same_runs("fn say(x) \{ print x; x } {function}", starts)
+      }
+    }
+  }
+}
+
+test "every way out of an inner loop behaves the same, beside calls of every kind" {
+  actions = [
+    "break",
+    "continue",
+    "return i",
+    "return f(n - 1)",
+    "return i + f(n - 1)",
+    "print f(n - 1)",
+  ]
+  (first, second) = (each(actions), each(actions))
+  for header in ["while i < 3", "while i < 3 and f(n - 1) + 1", "loop"] {
+    for last in ["return 5", "return f(n - 1)", "print f(n - 1), i"] {
+      body = "i = i + 1; if i > 4 \{ break }; if i == n \{ {first} } else if i == 2 \{ {second} }; print n, i"
+      source = "fn f(n) \{ if n == 0 \{ return 1 }; i = 0; {header} \{ {body} }; {last} }"
+      expect_same_runs(source, ["f(1)", "f(3)"])
+    }
+  }
+}
+
+test "a frame holds only variables that may still be read" (seed: Int) {
+  for group in translate(checker.read_program(samples.program(seed))).groups {
+    for member in group.accumulated.members {
+      for site, live in flow.live_variables(member.body).after_call {
+        if group.merged.treatments.get(site) is some(:frame(_, saved)) {
+          expect saved.all(name => live.has(name))
+        }
+      }
+    }
   }
 }
 
