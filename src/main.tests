@@ -91,3 +91,15 @@ test "explain says what became of each call" with scenarios {
     }
   })
 }
+
+// Changes one byte of a valid program, or removes it.
+test "a damaged program is refused or rewritten, and never causes a panic" (
+  position: u16,
+  new_byte: u8?,
+) {
+  var damaged = copy classics
+  index = Int(position) % damaged.size
+  if new_byte is some(byte) { damaged[index] = byte } else { _ = damaged.remove(index) }
+  source = checker.read_program(damaged.utf8_lossy()) catch Mistake(_) { return }
+  expect not explanation.explain(source, translate(source)).is_empty()
+}

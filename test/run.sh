@@ -1,11 +1,43 @@
 #!/bin/sh
-# Runs the built program, $PROGRAM, on a recursion that's far deeper than a native stack.
+# Runs the built program, $PROGRAM, on very deep recursions and very large programs.
 set -eu
+
+repeat() { yes "$2" | head -n "$1" | tr -d '\n'; }
+
+# Checks the value of a program, and that of its printed rewrite on a stack of three calls.
+expect_value() {
+  test "$("$PROGRAM" run "$1")" = "=> $2"
+  test "$("$PROGRAM" rewrite "$1" | "$PROGRAM" run - --stack 3)" = "=> $2"
+  "$PROGRAM" compare "$1" > out
+  "$PROGRAM" explain "$1" > out
+}
 
 cat > deep.rec <<'END'
 fn upto(low, high) { if low > high { [] } else { low :: upto(low + 1, high) } }
 fn total(xs) { if xs == [] { 0 } else { head(xs) + total(tail(xs)) } }
-fn main() { total(upto(1, 1000000)) }
+fn nest(n) { if n == 0 { [] } else { [nest(n - 1)] } }
+fn main() { [total(upto(1, 1000000)), nest(500000) == nest(500000)] }
 END
+expect_value deep.rec "[500000500000, 1]"
 
-test "$("$PROGRAM" run deep.rec)" = "=> 500000500000"
+# One group of 2,000 functions.
+for i in $(seq 0 1999); do
+  echo "fn f$i(n) { if n == 0 { 0 } else { f$(((i + 1) % 2000))(n - 1) / 1 + 1 } }"
+done > ring.rec
+echo "fn main() { f0(3000) }" >> ring.rec
+expect_value ring.rec 3000
+
+# Code that's nested almost as deeply as it may be.
+echo "fn f(n) { if n < 1 { return 0 }; $(repeat 1980 'f(') n - 1 $(repeat 1980 ')') } fn main() { f(1) }" > calls.rec
+expect_value calls.rec 0
+echo "fn f(n) { $(repeat 1980 'if n {') return [f(0)] $(repeat 1980 '}') } fn main() { f(1) }" > blocks.rec
+expect_value blocks.rec "[0]"
+
+# Deeper code is refused, whether it's the source or its rewrite that's too deep.
+for depth in 1997 100000; do
+  echo "fn f(n) { $(repeat $depth 'if n {') f(n); 1 $(repeat $depth '}') }" > over.rec
+  code=0
+  "$PROGRAM" rewrite over.rec > out 2> err || code=$?
+  test "$code" = 2
+  grep -q "nested more than 2,000 levels deep" err
+done
