@@ -18,3 +18,20 @@
 6. The explanation covers every recursive call, and says what was really done with it.
 
 ## Other rules
+
+- Reading a variable that may have no value, and a statement that can never run, are refused before
+  anything runs.
+- Code that's nested more than 2,000 levels deep, before or after the rewrite, is refused, since it
+  could overflow the translator's own stack. Each `else if`, and each operator in a chain, is a level.
+- As in Lisp, `[] ++ x` and `reverse_onto([], x)` are x, even if it's an integer.
+- A remainder has the sign of the number that's divided.
+- The rewritten program is printed in one layout, without the source's comments.
+- Every function keeps its name and parameters. A group of several gets one more, `NAME_group`, which
+  holds the loop. No added name clashes with one of the programmer's.
+- A call to a function outside the caller's group stays a call, even if it's final.
+- "May still be read" counts both sides of every condition, and counts passing a variable to a call.
+  A frame also leaves out a parameter that the loop never changes.
+- An error in a rewritten run gives a line of the rewritten text.
+- `compare` counts two runs that fail after the same lines as agreeing, and exits with 0.
+- A step is a call or a turn of a loop, so the two versions use different numbers of them. Without
+  `--steps` or `--stack`, only memory limits a run.
