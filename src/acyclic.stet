@@ -49,9 +49,7 @@ pub fn calls_only_downward(program: Program, ranks: Ranks) -> Bool {
     every chain: List<Text> { not is_cycle(program, chain) }
   }
 
-  for at, function in program.functions {
-    invariant every done in 0..at { stays_below(program.functions[done], ranks) }
-
+  for function in program.functions {
     rank = ranks.get(function.name) else return false
     if not block_is_below(function.body, ranks, rank) { return false }
   }

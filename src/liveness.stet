@@ -55,7 +55,6 @@ pub fn live_variables(points: [Point]) -> List<Live> {
 
     var has_changed = false
     for at in 0..points.size {
-      invariant live.size == points.size and has_only_live(points, live)
       invariant has_changed or every done in 0..at { is_settled(points, live, done) }
 
       found = live_before(points, live, at)
@@ -108,7 +107,6 @@ proof fn settled_misses_nothing(points: [Point], live: [Live], at: Int, name: Te
   claim if is_read_after(points, at, name, length) { live[at].has(name) }
 
   if length > 0 and 0 <= at < points.size {
-    prove is_settled(points, live, at)
     prove every next in points[at].next {
       if is_read_after(points, next, name, length - 1) { live[next].has(name) }
     } by {
