@@ -19,8 +19,23 @@ pub fn record(program: Program, start: Expr, limits: Limits) -> Run {
 fn Run.was_cut_short(self) -> Bool { @outcome.ending is :stack_full | :out_of_steps }
 
 // Two runs that fail after the same lines agree, whatever their errors are.
+pub spec fn did_the_same(a: Run, b: Run) -> Bool {
+  a.lines == b.lines and match (a.outcome.ending, b.outcome.ending) {
+    (:returned(x), :returned(y)) => x.meaning() == y.meaning()
+    (:failed(_, _), :failed(_, _)) => true
+    else => false
+  }
+}
+
 pub fn verdict(a: Run, b: Run) -> Verdict {
-  claim if result is :agree { a.lines == b.lines }
+  claim (result is :agree) == did_the_same(a, b)
+
+  // Only a limit leaves the question open, and a difference that's reported is a real one.
+  claim if result is :undecided { a.was_cut_short() or b.was_cut_short() }
+  claim if result is :lines_differ(index) { a.lines.get(index) != b.lines.get(index) }
+  claim if result is :endings_differ {
+    a.lines == b.lines and not a.was_cut_short() and not b.was_cut_short()
+  }
 
   (shorter, longer) = if a.lines.size <= b.lines.size { (a, b) } else { (b, a) }
   for index, line in shorter.lines {

@@ -13,6 +13,8 @@ test "the verdict is the same either way round" {
     ("print 1", "", Verdict.lines_differ(0)),
     ("print 1; main()", "print 1", Verdict.lines_differ(1)),
     ("1", "2", Verdict.endings_differ),
+    ("[1, [2, 3]]", "[1, [2, 4]]", Verdict.endings_differ),
+    ("0", "[]", Verdict.endings_differ),
     ("1", "1 / 0", Verdict.endings_differ),
     ("main()", "print 1", Verdict.undecided),
     ("main()", "main()", Verdict.undecided),

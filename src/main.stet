@@ -41,6 +41,15 @@ const versions_differ: u8 = 3
 type Failure { exit_code: u8, message: Text }
 
 fn main() -> u8 {
+  // A script can tell the verdict from the exit code. These numbers are README.md's.
+  claim every comparison.verdict(_, _) returned verdict {
+    result == match verdict {
+      :agree => 0
+      :undecided => 1
+      :lines_differ(_) | :endings_differ => 3
+    }
+  }
+
   command = cli.read<Command>("loopify") catch e { return cli.report(e) }
   perform(command) catch failure {
     return io.report(failure.exit_code, "loopify: {system.unquoted_line(failure.message)}")
@@ -109,9 +118,28 @@ fn run(program: Program, start: Expr, limits: Limits) {
 }
 
 fn compare(source: Program, start: Expr, limits: Limits) {
+  // It succeeds only if a run of the source and a run of its translation did the same.
+  claim if succeeds {
+    any translator.translate(given) returned translation {
+      any comparison.record(first, first_start, _) returned original {
+        any comparison.record(second, second_start, _) returned rewritten {
+          given == source
+            and first == source
+            and second == translation.program
+            and first_start == start
+            and second_start == start
+            and comparison.did_the_same(original, rewritten)
+        }
+      }
+    }
+  }
+
   translation = translate(source)
   original = comparison.record(source, start, limits)
-  rewritten = comparison.record(translation.program, start, limits)
+  report_verdict(original, comparison.record(translation.program, start, limits))
+}
+
+fn report_verdict(original: Run, rewritten: Run) {
   Console.print("original:  {summary(original)}")
   Console.print("rewritten: {summary(rewritten)}")
   match comparison.verdict(original, rewritten) {

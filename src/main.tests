@@ -73,6 +73,38 @@ test "compare runs both versions" with scenarios {
   })
 }
 
+// No program is known whose versions differ, so this compares runs of two different programs.
+test "runs that differ are reported with exit code 3" {
+  (other, message) = each(
+    ("print 1; [2, 4]", "the versions end differently"),
+    ("print 1; head([])", "the versions end differently"),
+    ("print 2; [2, 3]", "the versions differ at printed line 1"),
+    ("print 1; print 1; [2, 3]", "the versions differ at printed line 2"),
+  )
+
+  runs = ["print 1; [2, 3]", other].map(body => {
+    program = checker.read_program("fn main() \{ {body} }")
+    comparison.record(program, start_of(none, program), Limits {})
+  })
+
+  expect report_verdict(runs[0], runs[1]) fails Failure { exit_code: 3, message: said }
+    and said == message
+}
+
+test "compare exits with 0 if both versions fail after the same lines" with scenarios {
+  with_tool(() => {
+    expect run_command("compare -", input: "fn main() \{\n  print 1\n  1 + []\n}\n")
+      == CommandResult {
+        stdout: """
+          original:  call depth 1, printed 1 line, failed at line 3: '+' needs integers
+          rewritten: call depth 1, printed 1 line, failed at line 3: '+' needs integers
+          The two versions agree.
+
+          """,
+      }
+  })
+}
+
 test "the classics give their known answers on a shallow stack" with scenarios {
   with_tool(() => {
     expect run_command("run classics.rec --rewritten --stack 3") == CommandResult {

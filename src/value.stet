@@ -1,10 +1,21 @@
 // Values, and what the operators do with them. A list may be nested deeper than the native stack,
 // so nothing here recurses.
+import ./meaning { Thing }
 import ./number { Number }
 import ./syntax { Operator }
 
 pub type Value = number(Number) | empty | pair(Frozen<Pair>)
-pub data Pair { head: Value, tail: Value }  // The tail is always a list.
+pub data Pair { head: Value, tail: Value } where tail is not :number(_)
+
+pub spec fn Value.meaning(self) -> Thing {
+  claim (result is :integer(_)) == (self is :number(_))
+
+  match self {
+    :number(number) => :integer(number.exact())
+    :empty => :list([])
+    :pair(pair) => :list([pair.head.meaning()] + pair.tail.meaning().items())
+  }
+}
 
 // An operation was given values that it can't work on.
 pub data Fault { message: Text }
@@ -40,8 +51,13 @@ pub fn Value.items(self) -> List<Value>? {
 }
 
 pub fn Value.equals(self, other: Value) -> Bool {
+  claim result == (@meaning() == other.meaning())
+
   var left = self, right = other, tails = List<(Value, Value)>()
   loop {
+    invariant (@meaning() == other.meaning())
+      == (left.meaning() == right.meaning() and tails.all(((a, b)) => a.meaning() == b.meaning()))
+
     if left is :pair(a) and right is :pair(b) {
       tails.push((a.tail, b.tail))
       left = a.head
