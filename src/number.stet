@@ -61,12 +61,18 @@ pub fn Number.multiply(self, other: Number) -> Number {
 
 // Rounds toward zero, and returns none if the divisor is zero.
 pub fn Number.divide(self, divisor: Number) -> Number? {
+  claim (result is none) == (divisor.exact() == 0)
+  claim if result is some(quotient) { quotient.exact() == @exact() / divisor.exact() }
+
   if self is :small(a) and divisor is :small(b) and a.checked_div(b) is some(n) { return :small(n) }
   narrowed((try @widened().div_rem_truncated(divisor.widened())).quotient)
 }
 
 // Has the sign of this number. Returns none if the divisor is zero.
 pub fn Number.remainder(self, divisor: Number) -> Number? {
+  claim (result is none) == (divisor.exact() == 0)
+  claim if result is some(rest) { rest.exact() == @exact() % divisor.exact() }
+
   if self is :small(a) and divisor is :small(b) and b > 0 { return :small(a % b) }
   narrowed((try @widened().div_rem_truncated(divisor.widened())).remainder)
 }

@@ -17,6 +17,8 @@ pub spec fn Value.meaning(self) -> Thing {
   }
 }
 
+spec fn meanings(values: [Value]) -> [Thing] { values.map(value => value.meaning()) }
+
 // An operation was given values that it can't work on.
 pub data Fault { message: Text }
 
@@ -25,6 +27,8 @@ pub fn truth(holds: Bool) -> Value {
 }
 
 pub fn Value.is_true(self) -> Bool {
+  claim result == @meaning().holds()
+
   match self {
     :number(number) => not number.is_zero()
     :empty => false
@@ -33,16 +37,32 @@ pub fn Value.is_true(self) -> Bool {
 }
 
 pub fn list_of(items: [Value]) -> Value {
+  claim result.meaning() == :list(meanings(items))
+
   var list = Value.empty
-  for item in reverse items { list = :pair(Frozen.of(Pair { head: item, tail: list })) }
+  for at, item in reverse items {
+    invariant list.meaning() == :list(meanings(items[at..]))
+
+    list = :pair(Frozen.of(Pair { head: item, tail: list }))
+  }
+
   list
 }
 
 // Returns none for a number.
 pub fn Value.items(self) -> List<Value>? {
+  claim if result is some(items) {
+    @meaning() == :list(meanings(items))
+  } else {
+    self is :number(_)
+  }
+
   if self is :number(_) { return none }
   var items = List<Value>(), rest = self
   while rest is :pair(pair) {
+    invariant rest is not :number(_)
+      and @meaning().items() == meanings(items) + rest.meaning().items()
+
     items.push(pair.head)
     rest = pair.tail
   }
@@ -105,6 +125,9 @@ fn needs(operator: Operator, what: Str) -> Fault {
 }
 
 pub fn unary(operator: Operator, operand: Value) -> Value {
+  spec expected = meaning.unary(operator, operand.meaning())
+  claim if succeeds { expected == some(result.meaning()) } else { expected is none }
+
   match operator {
     :invert => truth(not operand.is_true())
     :is_list => truth(operand is not :number(_))
@@ -121,6 +144,9 @@ pub fn unary(operator: Operator, operand: Value) -> Value {
 }
 
 pub fn binary(operator: Operator, left: Value, right: Value) -> Value {
+  spec expected = meaning.binary(operator, left.meaning(), right.meaning())
+  claim if succeeds { expected == some(result.meaning()) } else { expected is none }
+
   match operator {
     :equal => truth(left.equals(right))
     :unequal => truth(not left.equals(right))
@@ -130,7 +156,13 @@ pub fn binary(operator: Operator, left: Value, right: Value) -> Value {
     :append | :reverse_onto => {
       var items = left.items() else fail needs(operator, "a list on its left"), list = right
       if operator is :append { items.reverse() }
-      for item in items { list = cons(operator, item, list) }
+      for at, item in items {
+        invariant meaning.onto(meanings(items[..at]).reversed(), right.meaning())
+          == some(list.meaning())
+
+        list = cons(operator, item, list)
+      }
+
       list
     }
     else => {
