@@ -1,6 +1,7 @@
 // What can be known of hoisted functions without running them: which values are integers or lists,
 // and what may print, fail or never end. Every answer errs toward not knowing.
 import ./calls
+import ./meaning { Thing, World, evaluate, value_of }
 import ./syntax { Expr, Function, Operator, Statement }
 
 pub table Kind | noun: Str {
@@ -15,6 +16,27 @@ pub type Facts = Map<Text, Kind>
 pub data Summary { result: Kind?, may_print: Bool, may_not_end: Bool }
 
 pub type Knowledge { summaries: Map<Text, Summary> = Map() }
+
+pub spec fn Kind.fits(self, thing: Thing) -> Bool { (self is :list) == (thing is :list(_)) }
+
+pub spec fn are_true(facts: Facts, world: World) -> Bool {
+  every name, kind in facts { kind.fits(world.get(name)) }
+}
+
+pub spec fn Summary.allows(self, outcome: meaning.Outcome) -> Bool {
+  (@may_print or outcome.lines.is_empty())
+    and (@may_not_end or outcome.ending is not :runs_on)
+    and if @result is some(kind) and outcome.value() is some(thing) { kind.fits(thing) }
+}
+
+// Whether every call keeps to its function's summary.
+pub spec fn Knowledge.describes(self, world: World) -> Bool {
+  every callee: Text, arguments: [Thing] {
+    if @summaries.get(callee) is some(summary) {
+      summary.allows(world.calls.outcome(callee, arguments))
+    }
+  }
+}
 
 pub fn Knowledge.new() -> Knowledge { Knowledge {} }
 pub fn Knowledge.summary(self, function: Str) -> Summary { @summaries[function] }
@@ -63,6 +85,12 @@ pub fn Knowledge.doubtful_return(edit self, members: [Function], kind: Kind) -> 
 
 // The kind of the expression's value, if it has one.
 pub fn Knowledge.kind_of(self, expr: Expr, facts: Facts) -> Kind? {
+  claim every world: World {
+    if @describes(world) and are_true(facts, world) {
+      if result is some(kind) and value_of(expr, world) is some(thing) { kind.fits(thing) }
+    }
+  }
+
   match expr {
     :number(_) => :integer
     :variable(name) => facts.get(name)
@@ -98,11 +126,30 @@ fn needed_kind(operator: Operator, position: Int) -> Kind? {
 }
 
 pub fn Knowledge.may_fail(self, expr: Expr, facts: Facts) -> Bool {
+  claim if not result and meaning.is_well_formed(expr) {
+    every world: World {
+      if @describes(world) and are_true(facts, world) { value_of(expr, world) is not none }
+    }
+  }
+
   :apply(operator, operands) = expr else return expr is :call(_)
   for position, operand in operands {
     if @may_fail(operand, facts) { return true }
     if needed_kind(operator, position) is some(kind) and @kind_of(operand, facts) != kind {
       return true
+    }
+  }
+
+  proof if operator is not :choose | :either | :both | :list {
+    prove every world: World {
+      if meaning.is_well_formed(expr) and @describes(world) and are_true(facts, world) {
+        value_of(expr, world) == meaning.operate(
+          operator,
+          operands.map(operand => value_of(operand, world) else :integer(0)),
+        )
+      }
+    } by {
+      meaning.value_of_operation(operator, operands, world)
     }
   }
 
@@ -114,16 +161,38 @@ pub fn Knowledge.may_fail(self, expr: Expr, facts: Facts) -> Bool {
   }
 }
 
-pub fn Knowledge.may_print(self, expr: Expr) -> Bool {
-  calls.has_callee(expr, callee => @summaries[callee].may_print)
-}
+pub fn Knowledge.may_print(self, expr: Expr) -> Bool { @may_have(expr, :printing) }
+pub fn Knowledge.may_not_end(self, expr: Expr) -> Bool { @may_have(expr, :running_on) }
 
-pub fn Knowledge.may_not_end(self, expr: Expr) -> Bool {
-  calls.has_callee(expr, callee => @summaries[callee].may_not_end)
+type Effect = printing | running_on
+
+fn Knowledge.may_have(self, expr: Expr, effect: Effect) -> Bool {
+  claim every world: World {
+    if not result and @describes(world) {
+      match effect {
+        :printing => evaluate(expr, world).lines.is_empty()
+        :running_on => evaluate(expr, world).ending is not :runs_on
+      }
+    }
+  }
+
+  match expr {
+    :number(_) | :variable(_) => false
+    :apply(_, operands) => operands.any(operand => @may_have(operand, effect))
+    :call(call) => {
+      callee = @summaries[call.callee]
+      (if effect is :printing { callee.may_print } else { callee.may_not_end })
+        or call.arguments.any(argument => @may_have(argument, effect))
+    }
+  }
 }
 
 // Adds what follows from the expression's not failing, as that n is an integer from `n - 1`.
 pub fn learn(expr: Expr, edit facts: Facts) {
+  claim every world: World {
+    if are_true(old facts, world) and value_of(expr, world) is not none { are_true(facts, world) }
+  }
+
   match expr {
     :number(_) | :variable(_) => {}
     :call(call) => for argument in call.arguments { learn(argument, edit facts) }
