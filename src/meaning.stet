@@ -70,6 +70,8 @@ pub spec fn Outcome.value(self) -> Thing? {
   if @ending is :gives(thing) { thing } else { none }
 }
 
+pub spec fn Outcome.is_quiet(self) -> Bool { @lines.is_empty() and @ending is not :runs_on }
+
 spec fn silently(thing: Thing?) -> Outcome {
   Outcome { ending: if thing is some(given) { :gives(given) } else { :error } }
 }
@@ -170,6 +172,42 @@ pub proof fn value_of_operation(operator: Operator, operands: [Expr], world: Wor
       } else {
         none
       }
+  }
+}
+
+pub proof fn unread_variable_is_ignored(expr: Expr, world: World, name: Text, thing: Thing) {
+  claim if syntax.times_read(expr, name) == 0 {
+    evaluate(expr, world.set(name, thing)) == evaluate(expr, world)
+  }
+
+  if expr is :apply(_, operands) {
+    prove every operand in operands {
+      if syntax.times_read(operand, name) == 0 {
+        evaluate(operand, world.set(name, thing)) == evaluate(operand, world)
+      }
+    } by {
+      unread_variable_is_ignored(operand, world, name, thing)
+    }
+
+    evaluate_alike(operands, world.set(name, thing), world)
+  }
+
+  if expr is :call(call) {
+    prove every operand in call.arguments {
+      if syntax.times_read(operand, name) == 0 {
+        evaluate(operand, world.set(name, thing)) == evaluate(operand, world)
+      }
+    } by {
+      unread_variable_is_ignored(operand, world, name, thing)
+    }
+
+    evaluate_alike(call.arguments, world.set(name, thing), world)
+  }
+}
+
+proof fn evaluate_alike(exprs: [Expr], a: World, b: World) {
+  claim if every expr in exprs { evaluate(expr, a) == evaluate(expr, b) } {
+    evaluate_all(exprs, a) == evaluate_all(exprs, b)
   }
 }
 

@@ -4,7 +4,10 @@
 // That moves the work ahead of everything that the call does. So the work mustn't print or loop,
 // and if it may fail, the call mustn't print. Then a run that fails still fails after the same
 // lines.
+part proofs/pending
+
 import ./knowledge { Facts, Kind, Knowledge }
+import ./meaning { Outcome, Thing, World, evaluate, value_of }
 import ./syntax { Call, Expr, Function, Operator, Site, Statement }
 
 // One thing that's done to the call's value r.
@@ -16,6 +19,53 @@ pub type Operation =
   | cons(Expr)      // e :: r
   | prepend(Expr)   // e ++ r
   | append(Expr)    // r ++ e
+
+// What the operation makes of r, or none if it fails.
+pub spec fn Operation.done_to(self, r: Thing, world: World) -> Thing? {
+  match self {
+    :add(e) => meaning.binary(:add, try value_of(e, world), r)
+    :subtract(e) => meaning.binary(:subtract, r, try value_of(e, world))
+    :multiply(e) => meaning.binary(:multiply, try value_of(e, world), r)
+    :negate => meaning.unary(:negate, r)
+    :cons(e) => meaning.binary(:cons, try value_of(e, world), r)
+    :prepend(e) => meaning.binary(:append, try value_of(e, world), r)
+    :append(e) => meaning.binary(:append, r, try value_of(e, world))
+  }
+}
+
+// The outermost operation is first, so it's done last.
+pub spec fn all_done_to(operations: [Operation], r: Thing, world: World) -> Thing? {
+  outer = operations.first() else return r
+  outer.done_to(try all_done_to(operations[1..], r, world), world)
+}
+
+// Whether its operand prints nothing, and ends.
+pub spec fn Operation.is_quiet(self, world: World) -> Bool {
+  if @operand() is some(e) { evaluate(e, world).is_quiet() } else { true }
+}
+
+// Whether its operand has a value, of the kind that it needs.
+pub spec fn Operation.cannot_fail(self, world: World) -> Bool {
+  match self {
+    :add(e) | :subtract(e) | :multiply(e) => value_of(e, world) is some(:integer(_))
+    :prepend(e) | :append(e) => value_of(e, world) is some(:list(_))
+    :cons(e) => value_of(e, world) is not none
+    :negate => true
+  }
+}
+
+// Whether `returned` does just these operations to the variable `target`.
+spec fn stand_for(
+  operations: [Operation],
+  returned: Expr,
+  target: Text,
+  world: World,
+  r: Thing,
+) -> Bool {
+  spec outcome = evaluate(returned, world.set(target, r))
+  outcome.value() == all_done_to(operations, r, world)
+    and if operations.all(operation => operation.is_quiet(world)) { outcome.is_quiet() }
+}
 
 pub type Obstacle =
   | more_work
@@ -104,11 +154,40 @@ fn Planner.plan(self, target: Str, call: Call, following: [Statement], before: F
 
 // Follows `returned` down to the one place where it reads `target`.
 fn operations_on(target: Str, returned: Expr) -> List<Operation> {
+  claim every world: World, r: Thing {
+    if succeeds and meaning.is_well_formed(returned) and syntax.times_read(returned, target) == 1 {
+      stand_for(result, returned, target, world, r)
+    }
+  }
+
   if returned is :call(call) { fail Obstacle.passed_to(call.callee) }
   :apply(operator, operands) = returned else return []
   at = operands.find_where(operand => syntax.variables_in(operand).has(target))
     else panic("it's read")
-  outer: List<Operation> = match (operator, at) {
+  outer = outermost(operator, operands, at)
+  inner = operations_on(target, operands[at])
+  if inner.any(operation => operation.kind() != outer[0].kind()) {
+    fail Obstacle.operator(operator)
+  }
+
+  prove every world: World, r: Thing {
+    if meaning.is_well_formed(returned) and syntax.times_read(returned, target) == 1 {
+      stand_for(outer + inner, returned, target, world, r)
+    }
+  } by {
+    layers_add_up(outer, inner, operator, operands, at, target, world, r)
+  }
+
+  outer + inner
+}
+
+// What the operator does to its operand at `at`.
+fn outermost(operator: Operator, operands: [Expr], at: Size) -> List<Operation> {
+  claim if succeeds and at < operands.size and meaning.is_well_formed(:apply(operator, operands)) {
+    is_layer(result, operator, operands, at)
+  }
+
+  match (operator, at) {
     (:add, _) => [:add(operands[1 - at])]
     (:multiply, _) => [:multiply(operands[1 - at])]
     (:subtract, 0) => [:subtract(operands[1])]
@@ -119,13 +198,6 @@ fn operations_on(target: Str, returned: Expr) -> List<Operation> {
     (:append, _) => [:prepend(operands[0])]
     else => fail Obstacle.operator(operator)
   }
-
-  inner = operations_on(target, operands[at])
-  if inner.any(operation => operation.kind() != outer[0].kind()) {
-    fail Obstacle.operator(operator)
-  }
-
-  outer + inner
 }
 
 fn Operation.operand(self) -> Expr? {

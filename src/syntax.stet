@@ -142,8 +142,21 @@ pub fn any_statement(block: [Statement], matches: fn(Statement) -> Bool) -> Bool
   is_found
 }
 
+pub spec fn times_read(expr: Expr, name: Text) -> Int {
+  claim result >= 0
+
+  match expr {
+    :number(_) => 0
+    :variable(other) => if other == name { 1 } else { 0 }
+    :apply(_, operands) => operands.sum(operand => times_read(operand, name))
+    :call(call) => call.arguments.sum(argument => times_read(argument, name))
+  }
+}
+
 // Each variable that the expression reads, as often as it's named.
 pub fn variables_in(expr: Expr) -> List<Text> {
+  claim every name: Text { result.count_of(name) == times_read(expr, name) }
+
   match expr {
     :number(_) => []
     :variable(name) => [name]
