@@ -61,6 +61,40 @@ test "a frame's reason names what's in the way" {
     .contains("Frame: {reason}\n")
 }
 
+// The innermost call divides by zero, so an original that ends with that error, or never ends, did
+// none of its pending work. Any other ending of the rewrite is then a new way to fail.
+test "what's promised of an accumulator comes true when both versions are run" {
+  form = each(samples.pending_forms)
+  base = if form.contains("::") or form.contains("++") { "[1 / 0]" } else { "1 / 0" }
+  var promises = 0
+  for call in [
+    "f(0, x)", "f(0, -x)", "f(0, tail(x))", "f(spin(), -x)", "f(say(0), -x)", "f(0, say(x))",
+  ] {
+    for operand in ["2", "[2]", "x", "[x]", "-x", "[-x]", "head(x)", "[] ++ x", "same(x)"] {
+      source = checker.read_program("""
+        fn say(x) \{ print x; x } fn same(x) \{ x } fn spin() \{ loop \{} }
+        fn f(n, x) \{ if n == 0 \{ return {base} }; r = {call}; {form.replace("E", "({operand})").replace("R", "r")} }
+        """)
+      translation = translator.translate(source)
+      explanation = explain(source, translation)
+      for start in ["f(1, 3)", "f(1, [])", "f(1, [4])"] {
+        original = samples.observe(source, start, steps: 20)
+        rewritten = samples.observe(translation.program, start, steps: 20)
+        ending = original?.last() else "never ends"
+        if explanation.contains("the call prints nothing") {
+          expect (explanation, (original?.size else 1)) == (explanation, 1)
+        } else if explanation.contains("can't print anything or add a way to fail")
+            and (ending == "never ends" or ending.contains("divisor")) {
+          promises += 1
+          expect (explanation, start, rewritten) == (explanation, start, original)
+        }
+      }
+    }
+  }
+
+  expect promises > 0
+}
+
 test "the explanation covers every call, and its frames are those in the printed program" (
   seed: Int,
 ) {

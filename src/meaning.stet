@@ -205,6 +205,16 @@ pub proof fn unread_variable_is_ignored(expr: Expr, world: World, name: Text, th
   }
 }
 
+pub proof fn failure_ends_all(exprs: [Expr], count: Int, world: World) {
+  require 0 <= count <= exprs.size
+  decreases exprs.size
+  claim if evaluate_all(exprs[..count], world).value() is none {
+    evaluate_all(exprs, world) == evaluate_all(exprs[..count], world)
+  }
+
+  if count < exprs.size { failure_ends_all(exprs[..exprs.size - 1], count, world) }
+}
+
 proof fn evaluate_alike(exprs: [Expr], a: World, b: World) {
   claim if every expr in exprs { evaluate(expr, a) == evaluate(expr, b) } {
     evaluate_all(exprs, a) == evaluate_all(exprs, b)

@@ -86,6 +86,15 @@ pub type Decision = accumulate(Plan) | keep_frame(Obstacle)
 
 type Planner { knowledge: read Knowledge, doubtful_lines: Map<Kind, Int> }
 
+// Whether the summaries and the facts are true of the world.
+spec fn Planner.trusts(self, world: World, facts: Facts) -> Bool {
+  @knowledge.describes(world) and knowledge.are_true(facts, world)
+}
+
+spec fn fail_at_once(arguments: [Expr], world: World) -> Bool {
+  meaning.evaluate_all(arguments, world) == Outcome { lines: [], ending: :error }
+}
+
 // The members have to be hoisted, and known to `knowledge`.
 pub fn decisions(members: [Function], edit known: Knowledge) -> Map<Site, Decision> {
   var doubtful_lines = Map<Kind, Int>()
@@ -112,6 +121,49 @@ pub fn decisions(members: [Function], edit known: Knowledge) -> Map<Site, Decisi
 }
 
 fn Planner.plan(self, target: Str, call: Call, following: [Statement], before: Facts) -> Plan {
+  // The operations are all that waits for the call.
+  claim if succeeds {
+    following.first()?.action is some(:finish(returned)) and every world: World, r: Thing {
+      if meaning.is_well_formed(returned) {
+        stand_for(result.operations, returned, target, world, r)
+      }
+    }
+  }
+
+  // Doing them first prints no line early, and can't loop.
+  claim every world: World {
+    if succeeds and @trusts(world, before) {
+      every operation in result.operations { operation.is_quiet(world) }
+    }
+  }
+
+  // What the explanation promises. Either the call prints nothing, so no line is lost, or the
+  // operations fail only where the original would have failed before it got to the call.
+  claim every world: World {
+    if succeeds
+        and @trusts(world, before)
+        and following[0].action is :finish(returned)
+        and meaning.is_well_formed(returned) {
+      if result.may_fail_sooner {
+        evaluate(:call(call), world).lines.is_empty()
+      } else {
+        fail_at_once(call.arguments, world)
+          or every operation in result.operations { operation.cannot_fail(world) }
+      }
+    }
+  }
+
+  // No return is in doubt if it has to be of some kind, to pass through an empty accumulator.
+  claim if succeeds {
+    every operation in result.operations {
+      match operation {
+        :add(_) | :subtract(_) | :multiply(_) | :negate => not @doubtful_lines.has(:integer)
+        :append(_) => not @doubtful_lines.has(:list)
+        :cons(_) | :prepend(_) => true
+      }
+    }
+  }
+
   some(:finish(returned)) = following.first()?.action else fail Obstacle.more_work
   uses = syntax.variables_in(returned).count(name => name == target)
   if uses == 0 { fail Obstacle.value_unused }
@@ -126,12 +178,7 @@ fn Planner.plan(self, target: Str, call: Call, following: [Statement], before: F
     }
   }
 
-  // Where the arguments show a variable's kind, any other kind would have failed there anyway.
-  var facts = copy before
-  if not call.arguments.any(argument => @knowledge.may_print(argument)) {
-    knowledge.learn(:call(call), edit facts)
-  }
-
+  facts = @with_facts_from(call.arguments, before)
   call_may_print = @knowledge.may_print(:call(call))
   var may_fail_sooner = false
   for operation in operations {
@@ -152,8 +199,48 @@ fn Planner.plan(self, target: Str, call: Call, following: [Statement], before: F
   Plan { operations, may_fail_sooner }
 }
 
+// Where an argument shows a variable's kind, any other kind would have failed there anyway. That
+// doesn't hold from the first argument on that may print or never end.
+fn Planner.with_facts_from(self, arguments: [Expr], before: Facts) -> Facts {
+  claim every world: World {
+    if @trusts(world, before) {
+      knowledge.are_true(result, world) or fail_at_once(arguments, world)
+    }
+  }
+
+  var facts = copy before
+  for at, argument in arguments {
+    invariant every world: World {
+      if @trusts(world, before) {
+        fail_at_once(arguments, world)
+          or (knowledge.are_true(facts, world) and give_quietly(arguments[..at], world))
+      }
+    }
+
+    if @knowledge.may_print(argument) or @knowledge.may_not_end(argument) { break }
+    knowledge.learn(argument, edit facts)
+    prove every world: World {
+      if @trusts(world, before) and give_quietly(arguments[..at], world) {
+        fail_at_once(arguments, world)
+          or (value_of(argument, world) is not none and give_quietly(arguments[..at + 1], world))
+      }
+    } by {
+      meaning.failure_ends_all(arguments, at + 1, world)
+      prove arguments[..at + 1][..at] == arguments[..at]
+    }
+  }
+
+  facts
+}
+
 // Follows `returned` down to the one place where it reads `target`.
 fn operations_on(target: Str, returned: Expr) -> List<Operation> {
+  claim if succeeds and meaning.is_well_formed(returned) {
+    every operation in result {
+      if operation.operand() is some(e) { meaning.is_well_formed(e) }
+    }
+  }
+
   claim every world: World, r: Thing {
     if succeeds and meaning.is_well_formed(returned) and syntax.times_read(returned, target) == 1 {
       stand_for(result, returned, target, world, r)

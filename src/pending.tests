@@ -42,6 +42,13 @@ test "work that may fail moves only ahead of calls that print nothing" {
   expect decision("0", "x + f(say(0), -x)") == :keep_frame(:may_fail_before_printing(e("x")))
 }
 
+test "an argument shows a variable's kind only if the run is sure to get that far" {
+  expect decision("0", "f(-x, spin(n)) * x") == sure([:multiply(e("x"))])
+  expect decision("0", "f(-x, say(n)) * x") == sure([:multiply(e("x"))])
+  expect decision("0", "f(spin(n), -x) * x")
+    == :accumulate(Plan { operations: [:multiply(e("x"))], may_fail_sooner: true })
+}
+
 test "anything else keeps its frame" {
   expect decision("0", "f(n - 1, x); print n") == :keep_frame(:more_work)
   expect decision("0", "f(n - 1, x); n") == :keep_frame(:value_unused)

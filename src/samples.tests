@@ -215,6 +215,12 @@ fn Writer.call(edit self, callee: Signature, depth: Int) -> Text {
   "{callee.name}({arguments.join(", ")})"
 }
 
+// Each way that an accumulator can take. R stands for what's waited for, and E for the other
+// operand.
+pub const pending_forms = [
+  "R + E", "E + R", "R - E", "E - R", "R * E", "E * R", "-R", "E :: R", "E ++ R", "R ++ E",
+]
+
 // The lines that a call prints, and then its value or its error. Returns none if it runs out of
 // steps.
 pub fn observe(checked: Program, call: Str = "main()", steps: Int = 1_000_000) -> List<Text>? {

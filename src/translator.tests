@@ -24,14 +24,9 @@ test "a rewritten program prints, returns and fails as the original does" (seed:
   }
 }
 
-// R stands for what's waited for, and E for the other operand.
-const pending_forms = [
-  "R + E", "E + R", "R - E", "E - R", "R * E", "E * R", "-R", "E :: R", "E ++ R", "R ++ E",
-]
-
 test "two pending operations behave the same, with operands of any kind, beside any printing" {
   set_time_limit(120s)
-  outer = each(pending_forms)
+  outer = each(samples.pending_forms)
   base = each("1", "[7]", "[]", "x")
   starts = ["f(0, [4])", "f(0, 3)", "f(2, 3)", "f(2, [4])", "f(2, [])"]
   for (before, call) in [

@@ -50,3 +50,8 @@ proof fn layers_add_up(
     cases operator
   }
 }
+
+spec fn give_quietly(arguments: [Expr], world: World) -> Bool {
+  spec outcome = meaning.evaluate_all(arguments, world)
+  outcome.lines.is_empty() and outcome.value() is not none
+}
