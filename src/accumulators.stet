@@ -6,6 +6,9 @@
 //
 // A call whose pending work goes into those parameters becomes a final call. Any other starts its
 // callee with empty ones. A group gets only the accumulators that it uses.
+part proofs/accumulators
+
+import ./meaning { Thing, World, evaluate, value_of }
 import ./names
 import ./pending { Decision, Operation }
 import ./syntax { Call, Expr, Function, Site, Statement, assignment, integer }
@@ -25,6 +28,7 @@ type Rewriter {
   variables: Map<Role, Text>,
   updates: Map<Site, List<Statement>> = Map(),
 }
+  claim are_distinct(@variables)
 
 pub fn introduced(members: [Function], decisions: Map<Site, Decision>) -> Accumulated {
   var used = Set<Role>()
@@ -38,6 +42,8 @@ pub fn introduced(members: [Function], decisions: Map<Site, Decision>) -> Accumu
   var variables = Map<Role, Text>()
   var starts = Map<Text, Expr>()
   for role in Role.all {
+    invariant are_distinct(variables) and every _, name in variables { free.has(name) }
+
     if not used.has(role) { continue }
     variables[role] = free.fresh(role.name)
     starts[variables[role]] = role.empty()
@@ -82,7 +88,7 @@ fn Rewriter.block(edit self, block: [Statement]) -> List<Statement> {
       :assign([target], [:call(call)]) if @members.has(call.callee) => {
         if @decisions[call.site] is :accumulate(plan) {
           // All that follows is the return that did the pending work.
-          @updates[call.site] = plan.operations.map(operation => @update(operation))
+          @updates[call.site] = @updates_for(plan.operations)
           return out + @updates[call.site] + [Statement { ..statement, action: @final_call(call) }]
         }
 
@@ -109,7 +115,23 @@ fn with_arguments(call: Call, extra: List<Expr>) -> Expr {
   :call(Call { ..call, arguments: call.arguments + extra })
 }
 
+// The statements that do the work before the call.
+fn Rewriter.updates_for(self, operations: [Operation]) -> List<Statement> {
+  claim every world: World, r: Thing {
+    if are_ready(@variables, world)
+        and every operation in operations { may_go_first(operation, @variables, world) } {
+      stand_in(@variables, operations, result, world, r)
+    }
+  } by {
+    updates_add_up(@variables, operations, result, world, r)
+  }
+
+  operations.map(operation => @update(operation))
+}
+
 fn Rewriter.update(self, operation: Operation) -> Statement {
+  claim is_update(@variables, operation, result)
+
   name = @variables[role_of(operation)]
   before = Expr.variable(name)
   assignment(name, match operation {
@@ -125,6 +147,15 @@ fn Rewriter.update(self, operation: Operation) -> Statement {
 
 // What a member returns in place of `value`.
 fn Rewriter.answer(self, value: Expr) -> Expr {
+  claim every world: World {
+    if are_ready(@variables, world) {
+      value_of(result, world) == completed(@variables, value_of(value, world), world)
+        and evaluate(result, world).lines == evaluate(value, world).lines
+        and (evaluate(result, world).ending is :runs_on)
+          == (evaluate(value, world).ending is :runs_on)
+    }
+  }
+
   var answer = @scaled(value)
   if @variables.get(:sum) is some(sum) {
     answer = if answer == integer(0) {
@@ -150,6 +181,16 @@ fn Rewriter.answer(self, value: Expr) -> Expr {
 }
 
 fn Rewriter.scaled(self, value: Expr) -> Expr {
+  claim every world: World {
+    if @variables.get(:product) is some(name) {
+      if world.get(name) is :integer(_) {
+        evaluate(result, world) == evaluate(:apply(:multiply, [:variable(name), value]), world)
+      }
+    } else {
+      result == value
+    }
+  }
+
   product = @variables.get(:product) else return value
   if value == integer(0) { return value }
   if value == integer(1) {
@@ -157,4 +198,88 @@ fn Rewriter.scaled(self, value: Expr) -> Expr {
   } else {
     :apply(:multiply, [:variable(product), value])
   }
+}
+
+// The rest defines the words that the claims above use.
+
+spec fn are_distinct(variables: Map<Role, Text>) -> Bool {
+  every role, name in variables {
+    every other_role, other_name in variables { (name == other_name) == (role == other_role) }
+  }
+}
+
+// What a member has to return in place of r, once the work that waits for it is in accumulators.
+spec fn completed(variables: Map<Role, Text>, r: Thing?, world: World) -> Thing? {
+  var thing = try r
+  if variables.get(:product) is some(name) {
+    thing = try meaning.binary(:multiply, world.get(name), thing)
+  }
+
+  if variables.get(:sum) is some(name) { thing = try meaning.binary(:add, world.get(name), thing) }
+  if variables.get(:suffix) is some(name) {
+    thing = try meaning.binary(:append, thing, world.get(name))
+  }
+
+  if variables.get(:prefix) is some(name) {
+    thing = try meaning.binary(:reverse_onto, world.get(name), thing)
+  }
+
+  thing
+}
+
+// Whether each accumulator holds a value of its kind.
+spec fn are_ready(variables: Map<Role, Text>, world: World) -> Bool {
+  every role, name in variables {
+    (world.get(name) is :integer(_)) == (role is :sum | :product)
+  }
+}
+
+// The world after some assignments, or none unless each of them succeeds and prints nothing.
+spec fn after(assignments: [Statement], world: World) -> World? {
+  first = assignments.first() else return world
+  :assign([name], [value]) = first.action else return none
+  outcome = evaluate(value, world)
+  if not outcome.lines.is_empty() { return none }
+  after(assignments[1..], world.set(name, try outcome.value()))
+}
+
+spec fn ignores(expr: Expr, variables: Map<Role, Text>) -> Bool {
+  every _, name in variables { syntax.times_read(expr, name) == 0 }
+}
+
+// The planner sees to it that the work is quiet, and accumulators have names that it doesn't use.
+spec fn may_go_first(operation: Operation, variables: Map<Role, Text>, world: World) -> Bool {
+  operation.is_quiet(world) and if operation.operand() is some(e) { ignores(e, variables) }
+}
+
+spec fn only_accumulators_differ(variables: Map<Role, Text>, a: World, b: World) -> Bool {
+  every expr: Expr {
+    if ignores(expr, variables) { evaluate(expr, a) == evaluate(expr, b) }
+  }
+}
+
+// Whether doing the updates before a call is as good as doing the operations to its value r.
+spec fn stand_in(
+  variables: Map<Role, Text>,
+  operations: [Operation],
+  updates: [Statement],
+  world: World,
+  r: Thing,
+) -> Bool {
+  spec expected = completed(variables, pending.all_done_to(operations, r, world), world)
+  if after(updates, world) is some(later) {
+    completed(variables, r, later) == expected
+      and are_ready(variables, later)
+      and only_accumulators_differ(variables, world, later)
+  } else {
+    expected is none and any operation in operations { not operation.cannot_fail(world) }
+  }
+}
+
+// Empty accumulators are ready, and leave alone any value of the kind that the planner asked for.
+pub proof fn empty_ones_change_nothing(variables: Map<Role, Text>, r: Thing, world: World) {
+  require every role, name in variables { value_of(role.empty(), world) == some(world.get(name)) }
+  require r is :integer(_) or not (variables.has(:sum) or variables.has(:product))
+  require r is :list(_) or not variables.has(:suffix)
+  claim are_ready(variables, world) and completed(variables, r, world) == some(r)
 }

@@ -3,6 +3,8 @@ import ./syntax { Function }
 
 pub type Names { taken: Set<Text>, temporaries: Int = 0 }
 
+pub spec fn Names.has(self, name: Text) -> Bool { @taken.has(name) }
+
 pub fn avoiding(taken: [Text]) -> Names { Names { taken: Set.of(taken) } }
 
 pub fn avoiding_variables_of(functions: [Function]) -> Names {
@@ -17,6 +19,9 @@ pub fn avoiding_variables_of(functions: [Function]) -> Names {
 
 // Returns `wanted`, with a number after it if it's taken.
 pub fn Names.fresh(edit self, wanted: Str) -> Text {
+  claim not (old self).has(result)
+  claim every name: Text { @has(name) == ((old self).has(name) or name == result) }
+
   var name: Text = wanted, number = 1
   while not @taken.add(name) {
     number += 1

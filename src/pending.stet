@@ -287,7 +287,7 @@ fn outermost(operator: Operator, operands: [Expr], at: Size) -> List<Operation> 
   }
 }
 
-fn Operation.operand(self) -> Expr? {
+pub fn Operation.operand(self) -> Expr? {
   match self {
     :add(e) | :subtract(e) | :multiply(e) | :cons(e) | :prepend(e) | :append(e) => e
     :negate => none
