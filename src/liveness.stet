@@ -22,18 +22,23 @@ spec fn has_only_live(points: [Point], live: [Live]) -> Bool {
   }
 }
 
-spec fn is_settled(points: [Point], live: [Live], at: Int) -> Bool {
-  0 <= at < points.size
-    and live.size == points.size
-    and every name in points[at].reads { live[at].has(name) }
-    and every next in points[at].next {
-      if 0 <= next < live.size {
-        every name, _ in live[next] { points[at].writes.has(name) or live[at].has(name) }
-      }
+// Whether each point just before `at` has the variable too, unless it writes it.
+spec fn is_passed_back(points: [Point], live: [Live], at: Int, name: Text) -> Bool {
+  every earlier, point in points {
+    if point.next.has(at) and not point.writes.has(name) {
+      earlier < live.size and live[earlier].has(name)
     }
+  }
 }
 
-// Returns what's live just before each point. It's quickest if points come after their successors.
+spec fn has_reads(points: [Point], live: [Live]) -> Bool {
+  every at, point in points {
+    at < live.size and every name in point.reads { live[at].has(name) }
+  }
+}
+
+// Returns what's live just before each point. It follows each variable back from where it's read,
+// so it takes no longer when the points are out of order, as they are across functions.
 pub fn live_variables(points: [Point]) -> List<Live> {
   claim result.size == points.size
 
@@ -49,60 +54,82 @@ pub fn live_variables(points: [Point]) -> List<Live> {
     }
   }
 
-  var live = List.filled(points.size, Live())
+  before = predecessors(points)
+  var live = points.map(point => Map.of(point.reads, name => (name, 0)))
+  var waiting = List<(Size, Text)>()
+  for at, point in points {
+    invariant every done in 0..at {
+      every name in points[done].reads { waiting.has((done, name)) }
+    }
+
+    for name in point.reads { waiting.push((at, name)) }
+  }
+
   loop {
-    invariant live.size == points.size and has_only_live(points, live)
-
-    var has_changed = false
-    for at in 0..points.size {
-      invariant has_changed or every done in 0..at { is_settled(points, live, done) }
-
-      found = live_before(points, live, at)
-      if found.any((name, _) => not live[at].has(name)) {
-        live[at] = found
-        has_changed = true
+    invariant live.size == points.size and has_only_live(points, live) and has_reads(points, live)
+    invariant every at, variables in live {
+      every name, _ in variables {
+        waiting.has((at, name)) or is_passed_back(points, live, at, name)
       }
     }
 
-    if not has_changed {
-      prove every at in 0..points.size {
-        every name: Text, length: Int {
-          if is_read_after(points, at, name, length) { live[at].has(name) }
-        }
-      } by {
-        settled_misses_nothing(points, live, at, name, length)
+    (at, name) = waiting.pop() else break
+    length = live[at][name] + 1
+    for done, earlier in before[at] {
+      invariant live.size == points.size and has_only_live(points, live) and has_reads(points, live)
+      invariant every seen in before[at][..done] {
+        points[seen].writes.has(name) or live[seen].has(name)
       }
 
-      return live
+      invariant every other, variables in live {
+        every variable, _ in variables {
+          (other, variable) == (at, name)
+            or waiting.has((other, variable))
+            or is_passed_back(points, live, other, variable)
+        }
+      }
+
+      if points[earlier].writes.has(name) or live[earlier].has(name) { continue }
+      live[earlier][name] = length
+      waiting.push((earlier, name))
     }
   }
+
+  prove every at in 0..points.size {
+    every name: Text, length: Int {
+      if is_read_after(points, at, name, length) { live[at].has(name) }
+    }
+  } by {
+    settled_misses_nothing(points, live, at, name, length)
+  }
+
+  live
 }
 
-// What's live before one point, given what's known so far about its successors.
-fn live_before(points: [Point], live: [Live], at: Size) -> Live {
-  proved require at < points.size and live.size == points.size and has_only_live(points, live)
-  claim every name, length in result { is_read_after(points, at, name, length) }
-  claim every name in points[at].reads { result.has(name) }
-  claim every next in points[at].next {
-    if 0 <= next < live.size {
-      every name, _ in live[next] { points[at].writes.has(name) or result.has(name) }
-    }
+fn predecessors(points: [Point]) -> List<List<Size>> {
+  claim result.size == points.size
+  claim every at, earlier in result {
+    every from in earlier { from < points.size and points[from].next.has(at) }
   }
 
-  point = points[at]
-  var found = Live()
-  for next in point.next {
-    for name, length in live[next] {
-      if not point.writes.has(name) { found[name] = length + 1 }
-    }
+  claim every from, point in points {
+    every next in point.next { 0 <= next < result.size and result[next].has(from) }
   }
 
-  for name in point.reads { found[name] = 0 }
+  var found = List.filled(points.size, List<Size>())
+  for from, point in points {
+    for next in point.next { found[next].push(from) }
+  }
+
   found
 }
 
 proof fn settled_misses_nothing(points: [Point], live: [Live], at: Int, name: Text, length: Int) {
-  require live.size == points.size, every done in 0..points.size { is_settled(points, live, done) }
+  require live.size == points.size, has_reads(points, live)
+  require every later, variables in live {
+    every variable, _ in variables { is_passed_back(points, live, later, variable) }
+  }
+
   decreases length
   claim if is_read_after(points, at, name, length) { live[at].has(name) }
 
