@@ -29,7 +29,8 @@
 - Every function keeps its name and parameters. A group of several gets one more, `NAME_group`, which
   holds the loop. No added name clashes with one of the programmer's.
 - A call to a function outside the caller's group stays a call, even if it's final.
-- "May still be read" counts both sides of every condition, and counts passing a variable to a call.
+- "May still be read" counts both sides of every condition. Passing a variable to a call counts too,
+  unless it goes to a parameter of the same name, in the same group, that can't be read in turn.
   A frame also leaves out a parameter that the loop never changes.
 - An error in a rewritten run gives a line of the rewritten text.
 - `compare` counts two runs that fail after the same lines as agreeing, and exits with 0.

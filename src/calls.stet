@@ -33,6 +33,18 @@ pub fn in_block(block: [Statement]) -> List<Call> {
   found
 }
 
+// Assigns the arguments to the callee's parameters, apart from those that hold them already.
+pub fn passing(call: Call, parameters: [Text]) -> Statement {
+  var targets = List<Text>(), values = List<Expr>()
+  for index, parameter in parameters {
+    if call.arguments[index] is :variable(name) and name == parameter { continue }
+    targets.push(parameter)
+    values.push(call.arguments[index])
+  }
+
+  Statement { action: :assign(targets, values) }
+}
+
 // Each group comes after all the groups that it calls.
 pub fn groups(program: Program) -> List<Group> {
   positions = program.positions()

@@ -1,25 +1,52 @@
-import ./calls
 import ./checker
 import ./hoist
 import ./printer
 import ./samples
+import ./syntax { Expr }
 
-fn live_after_calls(source: Str) -> List<Text> {
-  body = checker.read_program(source).functions[0].body
-  live = live_variables(body)
-  calls.in_block(body).map(call => live.after_call[call.site].join(" "))
+fn live_after_each_call(source: Str) -> List<Text> {
+  functions = checker.read_program(source).functions
+  live = live_after_calls(functions)
+  calls.in_block(functions[0].body).map(call => live[call.site].join(" "))
 }
 
-expect live_after_calls(`fn f(a, b, c) { a = f(a, b, c); b = 1; [a, b, c] }`) == ["c"]
+expect live_after_each_call(`fn f(a, b, c) { a = f(a, b, c); b = 1; [a, b, c] }`) == ["c"]
 
-expect live_after_calls(`fn f(a, b) { while a { x = f(a, b); if x { break } }; x = f(a, b); x }`)
-  == ["a b", ""]
+expect live_after_each_call(
+  `fn f(a, b) { while a { x = f(a, b); if x { break } }; x = f(a, -b); x }`
+) == ["a b", ""]
 
-expect live_after_calls(`fn f(a, b) { if a { x = f(a, b); return x }; b }`) == [""]
+// Here b is only ever passed on.
+expect live_after_each_call(
+  `fn f(a, b) { while a { x = f(a, b); if x { break } }; x = f(a, b); x }`
+) == ["a", ""]
+
+expect live_after_each_call(`fn f(a, b) { if a { x = f(a, b); return x }; b }`) == [""]
 
 // What is read first on some path through a block: the textbook's equations, with no graph.
-type Model { after_call: Map<Site, List<Text>> = Map() }
+// `needs` has what's known so far to be live at the start of each member.
+type Model {
+  parameters: Map<Text, List<Text>> = Map(),
+  needs: Map<Text, Variables> = Map(),
+  after_call: Map<Site, List<Text>> = Map(),
+}
+
 type Variables = Set<Text>
+
+fn Model.read_by(self, expr: Expr) -> List<Text> {
+  if expr is :call(call) and @parameters.get(call.callee) is some(parameters) {
+    var names = List<Text>()
+    for at, argument in call.arguments {
+      is_idle =
+        argument == :variable(parameters[at]) and not @needs[call.callee].has(parameters[at])
+      if not is_idle { names.append(named_in(argument)) }
+    }
+
+    return names
+  }
+
+  named_in(expr)
+}
 
 fn Model.before(
   edit self,
@@ -30,11 +57,14 @@ fn Model.before(
 ) -> Variables {
   [statement, ..] = block else return after
   rest = @before(block[1..], after, at_top, at_exit)
-  reads = Set.of(statement.expressions().flat_map(expr => named_in(expr)))
+  reads = Set.of(statement.expressions().flat_map(expr => @read_by(expr)))
   reads.union(match statement.action {
     :assign(targets, values) => {
       kept = rest.difference(Set.of(targets))
-      if values is [:call(call)] { @after_call[call.site] = kept.keys().sorted() }
+      if values is [:call(call)] and @parameters.has(call.callee) {
+        @after_call[call.site] = kept.keys().sorted()
+      }
+
       kept
     }
     :unpack(targets, _) => rest.difference(Set.of(targets))
@@ -52,6 +82,10 @@ fn Model.before(
   })
 }
 
+fn Model.at_start(edit self, member: Function) -> Variables {
+  @before(member.body, Variables(), Variables(), Variables())
+}
+
 // Reads the names from the expression's text. Those that no `(` follows are variables.
 fn named_in(expr: Expr) -> List<Text> {
   var text = printer.expr_text(expr).replace("(", "( ")
@@ -65,11 +99,22 @@ fn named_in(expr: Expr) -> List<Text> {
 
 test "the graph gives the same answers as the equations" (seed: Int) {
   for group in calls.groups(checker.read_program(samples.program(seed))) {
-    for function in hoist.hoisted(group) {
-      var model = Model {}
-      at_start = model.before(function.body, Variables(), Variables(), Variables()).keys().sorted()
-      expect live_variables(function.body)
-        == LiveVariables { at_start, after_call: model.after_call }
+    members = hoist.hoisted(group)
+    for member in members {
+      var alone = Model {}
+      expect live_at_start(member.body) == alone.at_start(member).keys().sorted()
     }
+
+    var model = Model {
+      parameters: Map.of(members, member => (member.name, member.parameters)),
+      needs: Map.of(members, member => (member.name, Variables())),
+    }
+
+    // Each round finds another parameter that's needed, until there are no more.
+    for _ in 0..=members.sum(member => member.parameters.size) {
+      for member in members { model.needs[member.name] = model.at_start(member) }
+    }
+
+    expect live_after_calls(members) == model.after_call
   }
 }

@@ -71,23 +71,13 @@ fn Merger.choose_saved_variables(edit self) {
     }
   }
 
-  for member in @members {
-    for site, live in flow.live_variables(member.body).after_call {
-      @saved_at[site] = live.filter(name => overwritten.has(name))
-    }
+  for site, live in flow.live_after_calls(@members) {
+    @saved_at[site] = live.filter(name => overwritten.has(name))
   }
 }
 
-// Assigns the arguments to the callee's parameters, apart from those that hold them already.
 fn Merger.passing(self, call: Call) -> Statement {
-  var targets = List<Text>(), values = List<Expr>()
-  for index, parameter in @members[@entries[call.callee]].parameters {
-    if call.arguments[index] is :variable(name) and name == parameter { continue }
-    targets.push(parameter)
-    values.push(call.arguments[index])
-  }
-
-  Statement { action: :assign(targets, values) }
+  calls.passing(call, @members[@entries[call.callee]].parameters)
 }
 
 fn Merger.needs_frame(self, statement: Statement) -> Bool {
@@ -296,7 +286,7 @@ fn drop_last_continue(edit block: List<Statement>) {
 fn Merger.placeholders(self, have_values: [Text]) -> List<Statement> {
   var carried = Set<Text>()
   for state in @states {
-    carried.extend(flow.live_variables([Statement { action: :repeat(none, state.body) }]).at_start)
+    carried.extend(flow.live_at_start([Statement { action: :repeat(none, state.body) }]))
   }
 
   carried.remove_all(Set.of(have_values))

@@ -67,12 +67,8 @@ test "every way out of an inner loop behaves the same, beside calls of every kin
 
 test "a frame holds only variables that may still be read" (seed: Int) {
   for group in translate(checker.read_program(samples.program(seed))).groups {
-    for member in group.accumulated.members {
-      for site, live in flow.live_variables(member.body).after_call {
-        if group.merged.treatments.get(site) is some(:frame(_, saved)) {
-          expect saved.all(name => live.has(name))
-        }
-      }
+    for site, live in flow.live_after_calls(group.accumulated.members) {
+      expect group.merged.treatments[site] is :frame(_, saved) and saved.all(name => live.has(name))
     }
   }
 }

@@ -27,6 +27,12 @@ done > ring.rec
 echo "fn main() { f0(3000) }" >> ring.rec
 expect_value ring.rec 3000
 
+# A parameter that's saved by the first of 2,000 functions, and only read by the last.
+echo "fn f0(n, k) { if n == 0 { return 0 }; f0(0, 1); f1(n, k) }" > relay.rec
+for i in $(seq 1 1998); do echo "fn f$i(n, k) { f$((i + 1))(n, k) }"; done >> relay.rec
+echo "fn f1999(n, k) { [k, f0(n - 1, 2)] } fn main() { f0(1, 7) }" >> relay.rec
+expect_value relay.rec "[7, 0]"
+
 # Code that's nested almost as deeply as it may be.
 echo "fn f(n) { if n < 1 { return 0 }; $(repeat 1980 'f(') n - 1 $(repeat 1980 ')') } fn main() { f(1) }" > calls.rec
 expect_value calls.rec 0
