@@ -29,6 +29,9 @@ pub type TooDeepOnceRewritten {}
 
 // The source has to have been checked.
 pub fn translate(source: Program) -> Translation {
+  // The program that's run is the one that the text spells.
+  claim if succeeds { checker.read_program(result.text) == result.program }
+
   // No function of the result calls itself, directly or through others.
   claim if succeeds {
     every chain: List<Text> { not acyclic.is_cycle(result.program, chain) }
