@@ -215,7 +215,7 @@ pub proof fn failure_ends_all(exprs: [Expr], count: Int, world: World) {
   if count < exprs.size { failure_ends_all(exprs[..exprs.size - 1], count, world) }
 }
 
-proof fn evaluate_alike(exprs: [Expr], a: World, b: World) {
+pub proof fn evaluate_alike(exprs: [Expr], a: World, b: World) {
   claim if every expr in exprs { evaluate(expr, a) == evaluate(expr, b) } {
     evaluate_all(exprs, a) == evaluate_all(exprs, b)
   }
