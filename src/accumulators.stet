@@ -42,7 +42,7 @@ pub fn introduced(members: [Function], decisions: Map<Site, Decision>) -> Accumu
   var variables = Map<Role, Text>()
   var starts = Map<Text, Expr>()
   for role in Role.all {
-    invariant are_distinct(variables) and every _, name in variables { free.has(name) }
+    invariant are_distinct(variables) and every _, name in variables { free.taken.has(name) }
 
     if not used.has(role) { continue }
     variables[role] = free.fresh(role.name)

@@ -1,11 +1,16 @@
 // The first pass over a group. It lifts each recursive call out of its expression, so that it's
 // either `x = f(…)` or `return f(…)`, with no recursive call among its arguments. Everything is
 // still evaluated in the same order, and every path through a function ends with a `return`.
+part proofs/hoist
+
 import ./calls { Group }
+import ./meaning { Outcome, evaluate, evaluate_all }
 import ./names { Names }
+import ./running { Run, Scope, agree, are_alike, execute, execute_all, is_in, stays_in }
 import ./syntax { Call, Expr, Function, Operator, Statement }
 
 type Hoister { members: Set<Text>, names: Names, line: Int = 0 }
+  claim every method { grows(old @names.taken, @names.taken) }
 
 pub fn hoisted(group: Group) -> List<Function> {
   var hoister = Hoister {
@@ -82,12 +87,19 @@ fn Hoister.add_return(self, edit out: List<Statement>, value: Expr, line: Int) {
 }
 
 fn Hoister.assign(edit self, target: Str, value: Expr, edit out: List<Statement>) {
+  claim if fits(old @names.taken, value) { assigns(old @names.taken, old out, target, value, out) }
+
   assigned = if value is :call(call) { @call(call, edit out) } else { @expr(value, edit out) }
+  proof assignment_follows(old @names.taken, old out, value, out, assigned, target, @line)
   out.push(Statement { line: @line, action: :assign([target], [assigned]) })
 }
 
 // Adds the recursive calls to `out`, and returns what's left to evaluate after them.
 fn Hoister.expr(edit self, expr: Expr, edit out: List<Statement>) -> Expr {
+  claim if fits(old @names.taken, expr) {
+    lifts(old @names.taken, old out, expr, out, result) and stays_in(@names.taken, result)
+  }
+
   if not @recurses(expr) { return expr }
   match expr {
     :number(_) | :variable(_) => expr
@@ -95,40 +107,83 @@ fn Hoister.expr(edit self, expr: Expr, edit out: List<Statement>) -> Expr {
       made = @call(call, edit out)
       if @members.has(call.callee) { @kept(made, edit out) } else { made }
     }
-    :apply(operator, operands) => {
-      if operator is :choose | :either | :both
-          and operands[1..].any(operand => @recurses(operand)) {
+    :apply(operator, operands) if operator is :choose | :either | :both => {
+      if operands[1..].any(operand => @recurses(operand)) {
         return @conditional(operator, operands, edit out)
       }
 
-      :apply(operator, @operands(operands, edit out))
+      first = @expr(operands[0], edit out)
+      proof first_operand_lifts(old @names.taken, old out, operator, operands, out, first)
+      :apply(operator, [first] + operands[1..])
+    }
+    :apply(operator, operands) => {
+      left = @operands(operands, edit out)
+      proof operation_lifts(old @names.taken, old out, operator, operands, out, left)
+      :apply(operator, left)
     }
   }
 }
 
 fn Hoister.call(edit self, call: Call, edit out: List<Statement>) -> Expr {
-  :call(Call {
-    callee: call.callee,
-    arguments: @operands(call.arguments, edit out),
-    site: call.site,
-  })
+  claim if fits(old @names.taken, :call(call)) {
+    lifts(old @names.taken, old out, :call(call), out, result) and stays_in(@names.taken, result)
+  }
+
+  arguments = @operands(call.arguments, edit out)
+  proof call_lifts(old @names.taken, old out, call, out, arguments)
+  :call(Call { callee: call.callee, arguments, site: call.site })
 }
 
 // An operand that comes before a recursive call has to be evaluated before it too.
 fn Hoister.operands(edit self, operands: [Expr], edit out: List<Statement>) -> List<Expr> {
-  last_recursive = operands.find_last_where(operand => @recurses(operand)) else return copy operands
-  var left = List<Expr>()
-  for index, operand in operands {
-    rest = @expr(operand, edit out)
-    can_wait = index >= last_recursive or rest is :number(_) | :variable(_)
-    left.push(if can_wait { rest } else { @kept(rest, edit out) })
+  claim if every operand in operands { fits(old @names.taken, operand) } {
+    lifts_all(old @names.taken, old out, operands, out, result)
+      and every operand in result { stays_in(@names.taken, operand) }
   }
 
-  left
+  last_recursive = operands.find_last_where(operand => @recurses(operand)) else return copy operands
+  var left = List<Expr>()
+  for index, operand in operands[..last_recursive] {
+    invariant grows(old @names.taken, @names.taken)
+    invariant if every each in operands { fits(old @names.taken, each) } {
+      lifts_all(old @names.taken, old out, operands[..index], out, left)
+        and every each in left { is_settled(@names.taken, each) }
+    }
+
+    left.push(@settled(operand, edit out))
+    prove operands[..index + 1] == operands[..index] + [operand]
+  }
+
+  left.push(@expr(operands[last_recursive], edit out))
+  others = operands[last_recursive + 1..]
+  prove operands == operands[..last_recursive] + [operands[last_recursive]] + others
+  proof others_wait(
+    old @names.taken,
+    old out,
+    operands[..last_recursive] + [operands[last_recursive]],
+    out,
+    left,
+    others,
+  )
+  left + others
+}
+
+// Leaves only a number or a variable, which can't print or fail, to evaluate later.
+fn Hoister.settled(edit self, operand: Expr, edit out: List<Statement>) -> Expr {
+  claim if fits(old @names.taken, operand) {
+    lifts(old @names.taken, old out, operand, out, result) and is_settled(@names.taken, result)
+  }
+
+  rest = @expr(operand, edit out)
+  if rest is :number(_) | :variable(_) { rest } else { @kept(rest, edit out) }
 }
 
 fn Hoister.kept(edit self, take value: Expr, edit out: List<Statement>) -> Expr {
+  claim lifts(old @names.taken, old out, value, out, result)
+  claim is_settled(@names.taken, result)
+
   name = @names.temporary()
+  proof keeping_lifts(old @names.taken, out, value, name, @line)
   out.push(Statement { line: @line, action: :assign([name], [value]) })
   :variable(name)
 }
@@ -140,16 +195,37 @@ fn Hoister.conditional(
   operands: [Expr],
   edit out: List<Statement>,
 ) -> Expr {
+  claim if operator is :choose | :either | :both
+      and fits(old @names.taken, :apply(operator, operands)) {
+    lifts(old @names.taken, old out, :apply(operator, operands), out, result)
+      and stays_in(@names.taken, result)
+  }
+
   name = @names.temporary()
+  spec scope = @names.taken
   var yes = List<Statement>(), no = List<Statement>(), condition = Expr.variable(name)
   if operator is :choose {
     condition = @expr(operands[0], edit out)
     @assign(name, operands[1], edit yes)
     @assign(name, operands[2], edit no)
+    proof choice_lifts(old @names.taken, scope, old out, operands, name, out, Statement {
+      line: @line,
+      action: :branch(condition, yes, no),
+    })
   } else {
     @assign(name, operands[0], edit out)
     if operator is :either { condition = :apply(:invert, [condition]) }
     @assign(name, operands[1], edit yes)
+    proof shortcut_lifts(
+      old @names.taken,
+      scope,
+      old out,
+      operator,
+      operands,
+      name,
+      out,
+      Statement { line: @line, action: :branch(condition, yes, no) },
+    )
   }
 
   out.push(Statement { line: @line, action: :branch(condition, yes, no) })

@@ -15,6 +15,14 @@ test "what comes before a call is evaluated before it" {
     == "t1 = head(x) t2 = f(x) t3 = f(t2) return [x, t1, t3, tail(x)]"
 }
 
+test "an operand that fails does so before a later call prints" {
+  operand = each("-x", "x < 1", "x + 1", "1 / 0", "head(x)", "tail(x)", "0 :: 1", "x or -x", "[-x]")
+  program = checker.read_program("fn f(x) \{ print x; if x == [] \{ [{operand}, f(0)] } }")
+  functions = hoisted(calls.groups(program)[0])
+  expect samples.observe(Program { functions }, "f([])") is some(["[]", error])
+    and error.starts_with("error")
+}
+
 test "a final call is found behind a condition or a variable" {
   expect hoisted_body(`fn f(x) { x and f(0) }`) == `t1 = x if t1 { return f(0) } else { return t1 }`
   expect hoisted_body(`fn f(x) { if x { x = f(0) }; x }`)

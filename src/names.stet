@@ -1,9 +1,7 @@
 // Makes up names that the programmer hasn't used.
 import ./syntax { Function }
 
-pub type Names { taken: Set<Text>, temporaries: Int = 0 }
-
-pub spec fn Names.has(self, name: Text) -> Bool { @taken.has(name) }
+pub type Names { pub readonly taken: Set<Text>, temporaries: Int = 0 }
 
 pub fn avoiding(taken: [Text]) -> Names { Names { taken: Set.of(taken) } }
 
@@ -19,8 +17,10 @@ pub fn avoiding_variables_of(functions: [Function]) -> Names {
 
 // Returns `wanted`, with a number after it if it's taken.
 pub fn Names.fresh(edit self, wanted: Str) -> Text {
-  claim not (old self).has(result)
-  claim every name: Text { @has(name) == ((old self).has(name) or name == result) }
+  claim not (old @taken).has(result)
+  claim every name: Text {
+    @taken.has(name) == ((old @taken).has(name) or name == result)
+  }
 
   var name: Text = wanted, number = 1
   while not @taken.add(name) {
@@ -32,6 +32,11 @@ pub fn Names.fresh(edit self, wanted: Str) -> Text {
 }
 
 pub fn Names.temporary(edit self) -> Text {
+  claim not (old @taken).has(result) and result != syntax.discard
+  claim every name: Text {
+    @taken.has(name) == ((old @taken).has(name) or name == result)
+  }
+
   loop {
     @temporaries += 1
     name = "t{@temporaries}"
