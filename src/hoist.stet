@@ -7,7 +7,7 @@ import ./calls { Group }
 import ./meaning { Outcome, evaluate, evaluate_all }
 import ./names { Names }
 import ./running { Run, Scope, agree, are_alike, execute, execute_all, is_in, stays_in }
-import ./syntax { Call, Expr, Function, Operator, Statement }
+import ./syntax { Action, Call, Expr, Function, Operator, Statement }
 
 type Hoister { members: Set<Text>, names: Names, line: Int = 0 }
   claim every method { grows(old @names.taken, @names.taken) }
@@ -38,7 +38,7 @@ fn Hoister.block(edit self, block: [Statement]) -> List<Statement> {
 fn Hoister.statement(edit self, statement: Statement, edit out: List<Statement>) {
   line = statement.line
   @line = line
-  action: syntax.Action = match statement.action {
+  action: Action = match statement.action {
     :assign([target], [value]) => return @assign(target, value, edit out)
     :evaluate(value) if @recurses(value) => return @assign(syntax.discard, value, edit out)
     :finish(value) => {
@@ -67,6 +67,8 @@ fn Hoister.statement(edit self, statement: Statement, edit out: List<Statement>)
 // Ends each path that reaches the end of `out` with a return. It moves the return into the branches
 // of an `if` that recurses, where it may show that a call is final, or can use an accumulator.
 fn Hoister.add_return(self, edit out: List<Statement>, value: Expr, line: Int) {
+  claim returns_after(old out, value, out) by { return_is_added(old out, value, out) }
+
   if not syntax.falls_through(out) { return }
   recurses = calls.in_block(out.last_items(1)).any(call => @members.has(call.callee))
   if recurses {

@@ -249,3 +249,74 @@ pub proof fn all_execute_alike(scope: Scope, block: [Statement], a: Run, b: Run,
     )
   }
 }
+
+pub spec fn may_fall_through(block: [Statement]) -> Bool {
+  last = block.last() else return true
+  match last.action {
+    :finish(_) | :leave | :again => false
+    :branch(_, yes, no) => may_fall_through(yes) or may_fall_through(no)
+    :repeat(none, body) => any statement in body { may_break(statement) }
+    else => true
+  }
+}
+
+pub spec fn may_break(statement: Statement) -> Bool {
+  match statement.action {
+    :leave => true
+    :branch(_, yes, no) => (any inner in yes { may_break(inner) })
+      or any inner in no { may_break(inner) }
+    else => false
+  }
+}
+
+// No run gets to the end of a block that doesn't fall through.
+pub proof fn end_is_not_reached(block: [Statement], run: Run, turns: Int) {
+  claim may_fall_through(block) or execute_all(block, run, turns).control is not :onward
+
+  if block.last() is some(last) {
+    spec before = execute_all(block[..block.size - 1], run, turns)
+    if last.action is :branch(condition, yes, no) {
+      end_is_not_reached(yes, before.after(evaluate(condition, before.world)), turns)
+      end_is_not_reached(no, before.after(evaluate(condition, before.world)), turns)
+    }
+
+    if last.action is :repeat(none, _) and before.control is :onward {
+      loop_ends(last, before, turns)
+    }
+  }
+}
+
+// A loop passes on no break, and one with no way out only ends with the function.
+proof fn loop_ends(statement: Statement, run: Run, turns: Int) {
+  require run.control is :onward
+  decreases (max(turns, 0), size_of(statement), 0)
+  claim may_break(statement) or execute(statement, run, turns).control is not :broke
+  claim if statement.action is :repeat(none, body)
+      and every inner in body { not may_break(inner) } {
+    execute(statement, run, turns).control is :ended(_)
+  }
+
+  if statement.action is :repeat(condition, body) and turns > 0 {
+    spec turn = execute_all(body, tested(condition, run), turns - 1)
+    none_breaks(body, tested(condition, run), turns - 1)
+    loop_ends(statement, Run { ..turn, control: :onward }, turns - 1)
+  }
+
+  if statement.action is :branch(condition, yes, no) {
+    none_breaks(yes, run.after(evaluate(condition, run.world)), turns)
+    none_breaks(no, run.after(evaluate(condition, run.world)), turns)
+  }
+}
+
+proof fn none_breaks(block: [Statement], run: Run, turns: Int) {
+  decreases (max(turns, 0), block.sum(statement => size_of(statement)), block.size)
+  claim if run.control is not :broke and every statement in block { not may_break(statement) } {
+    execute_all(block, run, turns).control is not :broke
+  }
+
+  if block.last() is some(last) {
+    spec before = execute_all(block[..block.size - 1], run, turns)
+    none_breaks(block[..block.size - 1], run, turns)
+    if before.control is :onward { loop_ends(last, before, turns) }
+  }
+}

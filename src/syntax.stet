@@ -1,5 +1,6 @@
 // The tree of a program. The translator reads and writes the same language.
 import ./number { Number }
+import ./running
 
 // How an operator is written.
 pub type Form =
@@ -81,6 +82,8 @@ pub data Mistake { line: Int, message: Text }
 
 // Whether control can reach the end of the block. Conditions may go either way.
 pub fn falls_through(block: [Statement]) -> Bool {
+  claim result == running.may_fall_through(block)
+
   last = block.last() else return true
   match last.action {
     :finish(_) | :leave | :again => false
@@ -91,6 +94,8 @@ pub fn falls_through(block: [Statement]) -> Bool {
 }
 
 fn leaves_loop(body: [Statement]) -> Bool {
+  claim result == any statement in body { running.may_break(statement) }
+
   body.any(statement => match statement.action {
     :leave => true
     :branch(_, yes, no) => leaves_loop(yes) or leaves_loop(no)
