@@ -1,10 +1,10 @@
 // The first pass over a group. It lifts each recursive call out of its expression, so that it's
 // either `x = f(…)` or `return f(…)`, with no recursive call among its arguments. Everything is
 // still evaluated in the same order, and every path through a function ends with a `return`.
-part proofs/hoist
+part proofs/hoist_expressions, proofs/hoist_statements
 
 import ./calls { Group }
-import ./meaning { Outcome, evaluate, evaluate_all }
+import ./meaning { Outcome, World, evaluate, evaluate_all }
 import ./names { Names }
 import ./running { Run, Scope, agree, are_alike, execute, execute_all, is_in, stays_in }
 import ./syntax { Action, Call, Expr, Function, Operator, Statement }
@@ -13,16 +13,49 @@ type Hoister { members: Set<Text>, names: Names, line: Int = 0 }
   claim every method { grows(old @names.taken, @names.taken) }
 
 pub fn hoisted(group: Group) -> List<Function> {
+  claim result.size == group.members.size
+  claim every at, member in group.members {
+    if running.is_checked(member) { does_the_same(result[at], member) }
+  }
+
   var hoister = Hoister {
     members: Set.of(group.names()),
     names: names.avoiding_variables_of(group.members),
   }
 
-  group.members.map(member => {
-    var body = hoister.block(member.body)
-    hoister.add_return(edit body, syntax.integer(0), member.line)
-    Function { ..member, body }
-  })
+  spec scope = hoister.names.taken
+  var functions = List<Function>()
+  for at, member in group.members {
+    invariant grows(scope, hoister.names.taken) and functions.size == at
+    invariant every done in 0..at {
+      if running.is_checked(group.members[done]) {
+        does_the_same(functions[done], group.members[done])
+      }
+    }
+
+    functions.push(hoister.function(member))
+  }
+
+  functions
+}
+
+// Whatever its arguments are, and whatever the calls in it do, it prints the same lines and ends in
+// the same way.
+pub spec fn does_the_same(function: Function, source: Function) -> Bool {
+  function.name == source.name
+    and function.parameters == source.parameters
+    and every world: World, turns: Int {
+      running.outcome_of(function.body, world, turns)
+        == running.outcome_of(source.body, world, turns)
+    }
+}
+
+fn Hoister.function(edit self, member: Function) -> Function {
+  claim if block_fits(old @names.taken, member.body) { does_the_same(result, member) }
+
+  var body = @block(member.body)
+  @add_return(edit body, syntax.integer(0), member.line)
+  Function { ..member, body }
 }
 
 fn Hoister.recurses(self, expr: Expr) -> Bool {
@@ -30,20 +63,46 @@ fn Hoister.recurses(self, expr: Expr) -> Bool {
 }
 
 fn Hoister.block(edit self, block: [Statement]) -> List<Statement> {
+  claim if block_fits(old @names.taken, block) { imitates(old @names.taken, result, block) }
+
   var out = List<Statement>()
-  for statement in block { @statement(statement, edit out) }
+  for at, statement in block {
+    invariant grows(old @names.taken, @names.taken)
+    invariant if block_fits(old @names.taken, block) {
+      imitates(old @names.taken, out, block[..at])
+    }
+
+    @statement(statement, edit out)
+    prove block[..at + 1] == block[..at] + [statement]
+  }
+
   out
 }
 
 fn Hoister.statement(edit self, statement: Statement, edit out: List<Statement>) {
+  claim if statement_fits(old @names.taken, statement) {
+    adds(old @names.taken, old out, statement, out)
+  }
+
   line = statement.line
   @line = line
   action: Action = match statement.action {
-    :assign([target], [value]) => return @assign(target, value, edit out)
-    :evaluate(value) if @recurses(value) => return @assign(syntax.discard, value, edit out)
+    :assign([target], [value]) => {
+      @assign(target, value, edit out)
+      proof assignment_is_added(old @names.taken, old out, statement, out)
+      return
+    }
+    :evaluate(value) if @recurses(value) => {
+      @assign(syntax.discard, value, edit out)
+      proof assignment_is_added(old @names.taken, old out, statement, out)
+      return
+    }
     :finish(value) => {
       returned = @expr(value, edit out)
-      return @add_return(edit out, returned, line)
+      spec lifted = out
+      @add_return(edit out, returned, line)
+      proof finish_is_added(old @names.taken, old out, statement, lifted, returned, out)
+      return
     }
     :assign(targets, values) => :assign(targets, @operands(values, edit out))
     :unpack(targets, value) => :unpack(targets, @expr(value, edit out))
@@ -55,12 +114,18 @@ fn Hoister.statement(edit self, statement: Statement, edit out: List<Statement>)
         action: :branch(:apply(:invert, [condition]), [Statement { line, action: :leave }], []),
       }
 
+      proof test_moves_in(test, condition, body)
       :repeat(none, @block([test] + body))
     }
     :repeat(condition, body) => :repeat(condition, @block(body))
     :evaluate(_) | :leave | :again => statement.action
   }
 
+  prove if statement_fits(old @names.taken, statement) {
+    is_counterpart(old @names.taken, old out, statement.action, out, action)
+  }
+
+  proof counterpart_is_added(old @names.taken, old out, statement, out, Statement { line, action })
   out.push(Statement { line, action })
 }
 

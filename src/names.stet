@@ -1,18 +1,44 @@
 // Makes up names that the programmer hasn't used.
-import ./syntax { Function }
+import ./running
+import ./syntax { Function, Statement }
 
 pub type Names { pub readonly taken: Set<Text>, temporaries: Int = 0 }
 
 pub fn avoiding(taken: [Text]) -> Names { Names { taken: Set.of(taken) } }
 
 pub fn avoiding_variables_of(functions: [Function]) -> Names {
+  claim every function in functions {
+    every name: Text {
+      if running.has_variable(function, name) { result.taken.has(name) }
+    }
+  }
+
   var taken = Set<Text>()
   for function in functions {
     taken.extend(function.parameters)
-    syntax.each_statement(function.body, statement => taken.extend(statement.targets()))
+    add_targets(function.body, edit taken)
   }
 
   Names { taken }
+}
+
+fn add_targets(block: [Statement], edit taken: Set<Text>) {
+  claim every name in old taken { taken.has(name) }
+  claim every statement in block {
+    every name: Text {
+      if running.assigns_to(statement, name) and name != syntax.discard { taken.has(name) }
+    }
+  }
+
+  for statement in block {
+    taken.extend(statement.targets())
+    if statement.action is :branch(_, yes, no) {
+      add_targets(yes, edit taken)
+      add_targets(no, edit taken)
+    } else if statement.action is :repeat(_, body) {
+      add_targets(body, edit taken)
+    }
+  }
 }
 
 // Returns `wanted`, with a number after it if it's taken.

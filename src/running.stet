@@ -320,3 +320,37 @@ proof fn none_breaks(block: [Statement], run: Run, turns: Int) {
     if before.control is :onward { loop_ends(last, before, turns) }
   }
 }
+
+// What a call of a function with this body does, if its parameters are set in `world`.
+pub spec fn outcome_of(body: [Statement], world: World, turns: Int) -> Outcome {
+  end = execute_all(body, Run { lines: [], control: :onward, world }, turns)
+  Outcome {
+    lines: end.lines,
+    ending: if end.control is :ended(ending) { ending } else { :gives(:integer(0)) },
+  }
+}
+
+pub spec fn assigns_to(statement: Statement, name: Text) -> Bool {
+  match statement.action {
+    :assign(targets, _) | :unpack(targets, _) => targets.has(name)
+    :branch(_, yes, no) => (any inner in yes { assigns_to(inner, name) })
+      or any inner in no { assigns_to(inner, name) }
+    :repeat(_, body) => any inner in body { assigns_to(inner, name) }
+    else => false
+  }
+}
+
+pub spec fn has_variable(function: syntax.Function, name: Text) -> Bool {
+  name != syntax.discard
+    and (function.parameters.has(name)
+      or any statement in function.body { assigns_to(statement, name) })
+}
+
+// The part of the checker's rules that the claims need.
+pub spec fn is_checked(function: syntax.Function) -> Bool {
+  every statement in function.body {
+    is_well_formed(statement) and every name: Text {
+      if statement_reads(statement, name) { has_variable(function, name) }
+    }
+  }
+}

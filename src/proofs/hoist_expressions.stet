@@ -194,7 +194,7 @@ proof fn call_lifts(
 }
 
 proof fn unaffected(scope: Scope, expr: Expr) {
-  claim every a: meaning.World, b: meaning.World {
+  claim every a: World, b: World {
     if stays_in(scope, expr) and agree(scope, a, b) { evaluate(expr, a) == evaluate(expr, b) }
   } by {
     running.evaluates_alike(scope, expr, a, b)
@@ -226,7 +226,7 @@ proof fn first_operand_lifts(
 }
 
 proof fn evaluates_last(exprs: [Expr], last: Expr) {
-  claim every world: meaning.World {
+  claim every world: World {
     spec earlier = evaluate_all(exprs, world)
     spec outcome = evaluate(last, world)
     evaluate_all(exprs + [last], world)
@@ -332,7 +332,7 @@ proof fn block_gives(
   name: Text,
   operand: Expr,
   block: [Statement],
-  earlier: meaning.World,
+  earlier: World,
   run: Run,
   turns: Int,
 ) {
@@ -466,70 +466,6 @@ proof fn shortcut_lifts(
         prove outcome.value() is some(thing)
           and thing.holds() == (b.world.get(name).holds() != (operator is :either))
         block_gives(scope, larger, name, second, yes, a.world, b, turns)
-      }
-    }
-  }
-}
-
-spec fn after_returning(run: Run, value: Expr) -> Run {
-  if run.control is not :onward { return run }
-  outcome = evaluate(value, run.world)
-  Run { ..run, lines: run.lines + outcome.lines, control: :ended(outcome.ending) }
-}
-
-// Whether `after` does what `before` and then `return value` do.
-spec fn returns_after(before: [Statement], value: Expr, after: [Statement]) -> Bool {
-  every start: Run, turns: Int {
-    spec a = after_returning(execute_all(before, start, turns), value)
-    spec b = execute_all(after, start, turns)
-    a.lines == b.lines and a.control == b.control and (a.control is :ended(_) or a.world == b.world)
-  }
-}
-
-// Whether the second statement does what the first and then `return value` do.
-spec fn absorbs(first: Action, value: Expr, second: Action) -> Bool {
-  match (first, second) {
-    (:assign([target], [assigned]), :finish(returned)) =>
-      value == :variable(target) and returned == assigned
-    (:branch(condition, yes, no), :branch(same, new_yes, new_no)) =>
-      same == condition and returns_after(yes, value, new_yes) and returns_after(no, value, new_no)
-    else => false
-  }
-}
-
-// Each of the ways to end a block with a return.
-spec fn has_return_added(before: [Statement], value: Expr, after: [Statement]) -> Bool {
-  last = after.last() else return false
-  earlier = after[..after.size - 1]
-  (after == before and not running.may_fall_through(before))
-    or (earlier == before and last.action == :finish(value))
-    or (after.size == before.size
-      and earlier == before[..before.size - 1]
-      and absorbs(before[before.size - 1].action, value, last.action))
-}
-
-proof fn return_is_added(before: [Statement], value: Expr, after: [Statement]) {
-  require has_return_added(before, value, after)
-  claim returns_after(before, value, after)
-
-  prove every start: Run, turns: Int {
-    spec a = after_returning(execute_all(before, start, turns), value)
-    spec b = execute_all(after, start, turns)
-    a.lines == b.lines and a.control == b.control and (a.control is :ended(_) or a.world == b.world)
-  } by {
-    running.end_is_not_reached(before, start, turns)
-    spec run = execute_all(after[..after.size - 1], start, turns)
-    spec last = after[after.size - 1]
-    prove execute_all(after, start, turns) == execute(last, run, turns)
-    if last.action is :finish(returned) {
-      prove execute(last, run, turns) == after_returning(run, returned)
-    }
-
-    if after.size == before.size and after[..after.size - 1] == before[..before.size - 1] {
-      spec replaced = before[before.size - 1]
-      prove execute_all(before, start, turns) == execute(replaced, run, turns)
-      if replaced.action is :assign([target], [assigned]) {
-        executes_assignment(replaced, target, assigned, run, turns)
       }
     }
   }
