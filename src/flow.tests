@@ -23,6 +23,9 @@ expect live_after_each_call(
 
 expect live_after_each_call(`fn f(a, b) { if a { x = f(a, b); return x }; b }`) == [""]
 
+// Only a break leads out of a `loop`.
+expect live_after_each_call(`fn f(a) { x = f(1); loop { a = 2; break }; a }`) == [""]
+
 // What is read first on some path through a block: the textbook's equations, with no graph.
 // `needs` has what's known so far to be live at the start of each member.
 type Model {

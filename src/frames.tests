@@ -2,6 +2,7 @@
 // This knows only how a rewritten loop looks, and shares nothing with the analysis that fills
 // frames.
 import ./checker
+import ./mazes
 import ./parser
 import ./printer
 import ./samples
@@ -158,8 +159,9 @@ test "a variable that's only ever passed on isn't saved" {
 
 test "the printed program may read each variable that a frame holds" (seed: Int) {
   for offset in 0..5 {
-    source = samples.program(seed +% offset)
-    expect (source, frames_in(source).filter(frame => frame.contains("?"))) == (source, [])
+    for source in [samples.program(seed +% offset), mazes.program(seed +% offset)] {
+      expect (source, frames_in(source).filter(frame => frame.contains("?"))) == (source, [])
+    }
   }
 }
 

@@ -1,4 +1,7 @@
+import ./comparison
 import ./flow
+import ./machine
+import ./mazes
 import ./samples
 
 // Only an accumulator may change which error a failing run ends with.
@@ -21,6 +24,54 @@ fn expect_same_runs(text: Str, starts: [Str]) {
 test "a rewritten program prints, returns and fails as the original does" (seed: Int) {
   for offset in 0..5 {
     expect_same_runs(samples.program(seed +% offset), ["main()"])
+  }
+}
+
+test "a group of nested loops and ifs takes the same path as the original" (seed: Int) {
+  for offset in 0..3 {
+    expect_same_runs(mazes.program(seed +% offset), ["f0(2, 0, 1)", "f0(3, 1, 2)"])
+  }
+}
+
+test "those groups mostly end within the steps that they're given, after many lines" {
+  runs = List.filled_by(
+    100,
+    seed => samples.observe(checker.read_program(mazes.program(seed)), "f0(3, 1, 2)", steps: 2_000),
+  )
+  expect runs.count(run => run is none) < 15
+  expect runs.count(run => run is some(lines) and lines.size > 3) > 50
+}
+
+test "a return inside an inner loop resumes the frame of another member" {
+  expect_same_runs(`fn a(n) { print b(n), n } fn b(n) { while n { return 7 }; a(1) }`, ["a(0)"])
+}
+
+test "a recursion that never ends prints the same lines as it goes" {
+  body = each(
+    "print n; f(n + 1)",
+    "print n; n * f(n + 1)",
+    "print n; f(n + 1) + say(0)",
+    "say(n) :: f(n + 1) ++ [say(-n)]",
+    "if n % 3 == 0 \{ return say(n) }; print f(n + n % 3 * 2); f(1)",
+  )
+
+  source = checker.read_program("fn say(x) \{ print x; x } fn f(n) \{ {body} }")
+  start = checker.read_expression("f(1)", source)
+  runs = [source, translate(source).program].map(
+    program => comparison.record(program, start, machine.Limits { steps: 200 })
+  )
+  expect runs.all(run => run.outcome.ending is :out_of_steps and run.lines.size >= 20)
+  expect runs[0].lines[..20] == runs[1].lines[..20]
+}
+
+// A call is known by where it stands, through all the passes.
+test "calls far apart on one line, or in one column, are told apart" {
+  for gap in 0..300 {
+    space = " ".repeat(gap)
+    expect_same_runs(
+      "fn f(n) \{ if n == 0 \{ return 1 }\nf(n - 1) + {space}f(n - 1) * 3 +\nf(n - 1) }",
+      ["f(2)"],
+    )
   }
 }
 
@@ -117,4 +168,8 @@ test "a group's loop doesn't take the name of another function" {
   expect translated.functions.map(function => function.name)
     == ["a_group2", "a", "b", "a_group", "main"]
   expect samples.observe(translated) == some(["=> [0, 7]"])
+  expect_same_runs(
+    `fn a(n) { n and b(n - 1) } fn b(n) { a(n) } fn a_group2() { 8 } fn a_group() { 7 }`,
+    ["[a(3), a_group(), a_group2()]"],
+  )
 }
