@@ -40,6 +40,51 @@ test "each call gets its choice and the reason" {
     """
 }
 
+test "it names each update in order, each temporary, and the return that's in doubt" {
+  source = """
+    fn signs(n) \{ if n \{ 3 - 2 * signs(n - 1) * last(n) } }
+    fn pairs(n) \{
+      own = -n
+      [n and pairs(0), n + 1, pairs(n - 1), own]
+    }
+    fn last(xs) \{
+      if xs == [] \{ return [] }
+      if xs == 0 \{ return 0 }
+      if xs == 1 \{ return 1 }
+      last(tail(xs)) ++ [xs]
+    }
+    fn twice(n) \{ if n \{ 3 - twice(n - 1) * n } }
+    """
+
+  expect explained(source) == """
+    signs calls itself.
+      line 1: signs(n - 1)
+        Frame: last(n) may never end, so it has to wait for the call.
+        It saves n, and resumes at step 1.
+
+    pairs calls itself.
+      line 4: pairs(0)
+        Frame: more work follows the call.
+        It saves n and own, and resumes at step 2.
+      line 4: pairs(n - 1)
+        Frame: an accumulator can't stand for the pending list.
+        It saves own, t1 and t2, and resumes at step 3.
+        Here t1 is the value of a conditional at line 4.
+        Here t2 is n + 1.
+
+    last calls itself.
+      line 10: last(tail(xs))
+        Frame: an accumulator would need a list from every return, and the one at line 8 may give something else.
+        It saves xs, and resumes at step 1.
+
+    twice calls itself.
+      line 12: twice(n - 1)
+        Accumulator: sum = sum + product * 3; product = -product; product = product * n, and then a jump.
+        Doing that before the call can't print anything or add a way to fail.
+
+    """
+}
+
 test "a frame's reason names what's in the way" {
   (body, reason) = each(
     ("f(n); 1", "something else is returned after the call."),
@@ -128,6 +173,34 @@ test "the explanation covers every call, and its frames are those in the printed
   }
 
   expect told.sorted() == pushed.sorted()
+}
+
+test "each accumulator's updates are those in the printed program, in the same order" (seed: Int) {
+  source = checker.read_program(samples.program(seed))
+  translation = translator.translate(source)
+  told = explain(source, translation).lines().filter_map(line => {
+    Text((try line.strip_prefix("    Accumulator: ")).trim_suffix(", and then a jump."))
+  })
+
+  var printed = List<Text>()
+  for group in translation.groups {
+    function =
+      translation.program.functions[translation.program.positions()[group.merged.functions[0].name]]
+    var updates = List<Text>()
+    syntax.each_statement(function.body, statement => {
+      if statement.action is :assign([target], [value])
+          and group.accumulated.starts.has(target)
+          and syntax.variables_in(value).has(target) {
+        updates.push(printer.statement_text(statement))
+      } else if not updates.is_empty() {
+        printed.push(replace(edit updates, []).join("; "))
+      }
+    })
+
+    if not updates.is_empty() { printed.push(updates.join("; ")) }
+  }
+
+  expect told.sorted() == printed.sorted()
 }
 
 // The variable that's set to `[[N]]` before the function's loop.
