@@ -14,6 +14,7 @@ test "names and counts are checked" {
   expect verdict(`fn f() { g() }`) == "there's no function named g"
   expect verdict(`fn f(a) { f() }`) == "f takes 1 argument, not 0"
   expect verdict(`fn f(a) { tail(a, a) }`) == "tail takes 1 argument, not 2"
+  expect verdict(`fn f(a) { reverse_onto(a) }`) == "reverse_onto takes 2 arguments, not 1"
 }
 
 test "a variable needs a value on every path to where it's read" {

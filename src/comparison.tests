@@ -10,6 +10,7 @@ test "the verdict is the same either way round" {
     ("print 1; [2]", "print 1; 2 :: []", Verdict.agree),
     ("print 1; 1 / 0", "print 1; head([])", Verdict.agree),
     ("print 1; print 2", "print 1; print 3", Verdict.lines_differ(1)),
+    ("print 1, [2, 3]", "print 1, [2, 4]", Verdict.lines_differ(0)),
     ("print 1", "", Verdict.lines_differ(0)),
     ("print 1; main()", "print 1", Verdict.lines_differ(1)),
     ("1", "2", Verdict.endings_differ),

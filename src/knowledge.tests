@@ -47,6 +47,11 @@ test "printing and looping are passed on to callers" {
   expect summary_of_f(`fn f() { g() } fn g() { while 1 {} }`)
     == Summary { result: :integer, may_print: false, may_not_end: true }
   expect summary_of_f(`fn f() { [g()] } fn g() { g() }`).may_not_end
+
+  // A later call that's harmless doesn't cancel an earlier one.
+  expect summary_of_f(`fn f() { g(); h() } fn g() { while 1 { print } } fn h() {}`)
+    == Summary { result: :integer, may_print: true, may_not_end: true }
+  expect summary_of_f(`fn f() { h(); f() } fn h() {}`).may_not_end
 }
 
 test "what's said of each operator is true, for every kind of operand" {

@@ -56,6 +56,13 @@ test "what rewrite prints can be run on a shallow stack" with scenarios {
   })
 }
 
+test "rewrite prints the very text that's run and compared" with scenarios {
+  with_tool(() => {
+    translation = translate(checker.read_program(classics.utf8_lossy()))
+    expect run_command("rewrite classics.rec") == CommandResult { stdout: translation.text }
+  })
+}
+
 test "compare runs both versions" with scenarios {
   with_tool(() => {
     expect run_command("compare tour.rec") == CommandResult {
@@ -67,6 +74,7 @@ test "compare runs both versions" with scenarios {
         """,
     }
 
+    expect run_command("compare tour.rec 'upto(1, 2)'").stdout.count("returned [1, 2]\n") == 2
     cut_short = run_command("compare tour.rec 'factorial(-1)' --steps 99")
     expect cut_short.exit_code == 1
     expect cut_short.stderr == "loopify: no verdict, since a run was cut short\n"
