@@ -33,6 +33,11 @@ test "operands run from left to right, and only when they're needed" {
   expect transcript(say, `if say(0) { say(1) } else { say(2) }`) == "0 | 2 | 2 at depth 1"
 }
 
+test "print puts spaces between any number of values" {
+  expect transcript(`fn f() { print; print 1, [2, 3], -4, [], 5 }`, "f()")
+    == " | 1 [2, 3] -4 [] 5 | 0 at depth 1"
+}
+
 test "loops, and assignments to several variables" {
   source = `fn f(a, b) { while 1 { a, b = b, a + b; if a < 2 { continue }; print a, b; if a > 2 { break } } }`
   expect transcript(source, "f(0, 1)") == "2 3 | 3 5 | 0 at depth 1"

@@ -60,6 +60,12 @@ test "rewrite prints the very text that's run and compared" with scenarios {
   with_tool(() => {
     translation = translate(checker.read_program(classics.utf8_lossy()))
     expect run_command("rewrite classics.rec") == CommandResult { stdout: translation.text }
+
+    // An error gives a line of that text.
+    line = translation.text.lines().find_where(text => text.contains("if n < 2"))
+      else panic("fib has it")
+    expect run_command("run classics.rec 'fib([])' --rewritten")
+      == refusal(1, "failed at line {line + 1}: '<' needs integers")
   })
 }
 

@@ -64,6 +64,27 @@ test "a recursion that never ends prints the same lines as it goes" {
   expect runs[0].lines[..20] == runs[1].lines[..20]
 }
 
+// The random groups have at most three members.
+test "a large group can be entered at any member, and any one's return can rule out a sum" {
+  odd_one = each(0..=6)
+  source = List.filled_by(6, at => {
+    base = if at == odd_one { "[p{at}]" } else { "-p{at}" }
+    waiting = if at == 0 { "1 + " } else { "" }
+    "fn f{at}(n, p{at}) \{ print {at}; if n == 0 \{ return {base} }; {waiting}f{(at + 1) % 6}(n - 1, p{at} + 1) }"
+  })
+
+  starts = List.filled_by(48, choice => "f{choice % 6}({choice / 6}, 5)")
+  expect_same_runs(source.join("\n"), starts.map(start => start[..]))
+}
+
+test "a frame can hold many variables" {
+  variables = List.filled_by(40, at => "v{at}")
+  setup = variables.map(name => "{name} = n * {name[1..]}").join("; ")
+  expect_same_runs("fn f(n) \{ if n \{ {setup}; f(n - 1); print {variables.join(", ")} } }", [
+    "f(2)",
+  ])
+}
+
 // A call is known by where it stands, through all the passes.
 test "calls far apart on one line, or in one column, are told apart" {
   for gap in 0..300 {
