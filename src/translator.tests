@@ -77,6 +77,13 @@ test "a large group can be entered at any member, and any one's return can rule 
   expect_same_runs(source.join("\n"), starts.map(start => start[..]))
 }
 
+test "a member whose value is only printed can rule out a sum too" {
+  expect_same_runs(
+    `fn a(n) { if n { print c(n - 1); 1 + b(n - 1) } } fn b(n) { a(n) } fn c(n) { [a(n)] }`,
+    ["a(2)"],
+  )
+}
+
 test "a frame can hold many variables" {
   variables = List.filled_by(40, at => "v{at}")
   setup = variables.map(name => "{name} = n * {name[1..]}").join("; ")
