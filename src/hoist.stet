@@ -197,7 +197,6 @@ fn Hoister.call(edit self, call: Call, edit out: List<Statement>) -> Expr {
   }
 
   arguments = @operands(call.arguments, edit out)
-  proof call_lifts(old @names.taken, old out, call, out, arguments)
   :call(Call { callee: call.callee, arguments, site: call.site })
 }
 

@@ -148,8 +148,6 @@ pub fn Knowledge.may_fail(self, expr: Expr, facts: Facts) -> Bool {
           operands.map(operand => value_of(operand, world) else :integer(0)),
         )
       }
-    } by {
-      meaning.value_of_operation(operator, operands, world)
     }
   }
 

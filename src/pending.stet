@@ -226,7 +226,6 @@ fn Planner.with_facts_from(self, arguments: [Expr], before: Facts) -> Facts {
       }
     } by {
       meaning.failure_ends_all(arguments, at + 1, world)
-      prove arguments[..at + 1][..at] == arguments[..at]
     }
   }
 

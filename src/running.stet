@@ -165,16 +165,12 @@ pub proof fn evaluates_alike(scope: Scope, expr: Expr, a: World, b: World) {
       prove every operand in operands { evaluate(operand, a) == evaluate(operand, b) } by {
         evaluates_alike(scope, operand, a, b)
       }
-
-      meaning.evaluate_alike(operands, a, b)
     }
 
     if expr is :call(call) {
       prove every argument in call.arguments { evaluate(argument, a) == evaluate(argument, b) } by {
         evaluates_alike(scope, argument, a, b)
       }
-
-      meaning.evaluate_alike(call.arguments, a, b)
     }
   }
 }
@@ -300,11 +296,6 @@ proof fn loop_ends(statement: Statement, run: Run, turns: Int) {
     spec turn = execute_all(body, tested(condition, run), turns - 1)
     none_breaks(body, tested(condition, run), turns - 1)
     loop_ends(statement, Run { ..turn, control: :onward }, turns - 1)
-  }
-
-  if statement.action is :branch(condition, yes, no) {
-    none_breaks(yes, run.after(evaluate(condition, run.world)), turns)
-    none_breaks(no, run.after(evaluate(condition, run.world)), turns)
   }
 }
 

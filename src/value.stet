@@ -40,11 +40,7 @@ pub fn list_of(items: [Value]) -> Value {
   claim result.meaning() == :list(meanings(items))
 
   var list = Value.empty
-  for at, item in reverse items {
-    invariant list.meaning() == :list(meanings(items[at..]))
-
-    list = :pair(Frozen.of(Pair { head: item, tail: list }))
-  }
+  for item in reverse items { list = :pair(Frozen.of(Pair { head: item, tail: list })) }
 
   list
 }
@@ -60,9 +56,6 @@ pub fn Value.items(self) -> List<Value>? {
   if self is :number(_) { return none }
   var items = List<Value>(), rest = self
   while rest is :pair(pair) {
-    invariant rest is not :number(_)
-      and @meaning().items() == meanings(items) + rest.meaning().items()
-
     items.push(pair.head)
     rest = pair.tail
   }

@@ -76,8 +76,6 @@ proof fn updates_add_up(
 
       same_work(inner, world, next, r)
       updates_add_up(variables, inner, updates[1..], next, r)
-    } else {
-      prove after(updates, world) is none
     }
   }
 }

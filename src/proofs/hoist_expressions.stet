@@ -82,8 +82,6 @@ spec fn assigns(
 proof fn executes_last(block: [Statement], last: Statement, run: Run, turns: Int) {
   claim execute_all(block + [last], run, turns)
     == execute(last, execute_all(block, run, turns), turns)
-
-  prove (block + [last])[..block.size] == block
 }
 
 proof fn executes_assignment(
@@ -115,7 +113,6 @@ proof fn assignment_follows(
     execute_all(after + [last], start, turns)
       == after_assigning(execute_all(after, start, turns), target, rest)
   } by {
-    executes_last(after, last, start, turns)
     executes_assignment(last, target, rest, execute_all(after, start, turns), turns)
   }
 }
@@ -130,7 +127,6 @@ proof fn keeping_lifts(scope: Scope, before: [Statement], value: Expr, name: Tex
     execute_all(before + [last], start, turns)
       == after_assigning(execute_all(before, start, turns), name, value)
   } by {
-    executes_last(before, last, start, turns)
     executes_assignment(last, name, value, execute_all(before, start, turns), turns)
   }
 }
@@ -178,18 +174,6 @@ proof fn operation_lifts(
   require operator is not :choose | :either | :both
   claim if lifts_all(scope, before, operands, after, rests) {
     lifts(scope, before, :apply(operator, operands), after, :apply(operator, rests))
-  }
-}
-
-proof fn call_lifts(
-  scope: Scope,
-  before: [Statement],
-  call: Call,
-  after: [Statement],
-  rests: List<Expr>,
-) {
-  claim if lifts_all(scope, before, call.arguments, after, rests) {
-    lifts(scope, before, :call(call), after, :call(Call { ..call, arguments: rests }))
   }
 }
 
@@ -243,8 +227,6 @@ proof fn evaluates_last(exprs: [Expr], last: Expr) {
         earlier
       }
   }
-
-  prove (exprs + [last])[..exprs.size] == exprs
 }
 
 proof fn one_more_lifts(
@@ -351,7 +333,6 @@ proof fn block_gives(
   )
 
   running.evaluates_alike(scope, operand, earlier, run.world)
-  prove execute_all([], run, turns) == run
   prove are_alike(larger, end, after_assigning(run, name, operand))
 }
 

@@ -169,12 +169,6 @@ proof fn finish_is_added(
   claim if statement.action is :finish(value) and lifts(scope, before, value, lifted, returned) {
     adds(scope, before, statement, after)
   }
-
-  if statement.action is :finish(value) {
-    prove every run: Run, turns: Int {
-      execute(statement, run, turns) == after_returning(run, value)
-    }
-  }
 }
 
 // Whether each turn of one loop is like a turn of the other.
@@ -217,10 +211,7 @@ proof fn executes_first(first: Statement, block: [Statement], run: Run, turns: I
   claim execute_all([first] + block, run, turns)
     == execute_all(block, execute(first, run, turns), turns)
 
-  if block.size > 0 {
-    executes_first(first, block[..block.size - 1], run, turns)
-    prove ([first] + block)[..block.size] == [first] + block[..block.size - 1]
-  }
+  if block.size > 0 { executes_first(first, block[..block.size - 1], run, turns) }
 }
 
 // Whether `action`, after `after`, stands for `source`, after `before`.
@@ -303,15 +294,11 @@ proof fn counterpart_is_added(
         execute(source, execute_all(before, start, turns), turns),
       )
     } by {
-      executes_last(after, last, start, turns)
       spec a = execute_all(before, start, turns)
       spec b = execute_all(after, start, turns)
       if source.action is :repeat(_, _) {
         loops_alike(scope, source, last, a, b, turns)
       } else {
-        spec whole = evaluate(running.input_of(source.action), a.world)
-        spec rest = evaluate(running.input_of(last.action), b.world)
-        prove splits(scope, a, whole, b, rest) by { cases source.action }
         acts_alike(scope, source, last, a, b, turns)
       }
     }
