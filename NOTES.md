@@ -4,7 +4,7 @@
 
 - The spec doesn't say what a run that fails must do. Here the rewritten program fails too, after
   the same lines. Where an accumulator does its arithmetic sooner, the error may be a different
-  one, and a run that would have recursed forever in silence may stop with that error.
+  one, and a run that would have gone on forever in silence may stop with that error.
 - The spec doesn't give the language or the size of its integers. They have no limit here, since an
   overflow would make it unsafe to regroup a sum or a product.
 
@@ -32,6 +32,8 @@
 - "May still be read" counts both sides of every condition. Passing a variable to a call counts too,
   unless it goes to a parameter of the same name, in the same group, that can't be read in turn.
   A frame also leaves out a parameter that the loop never changes.
+- When the explanation says that an accumulator can't "add a way to fail", it may still fail where
+  the call's arguments were about to, with its own error.
 - An error in a rewritten run gives a line of the rewritten text.
 - `compare` counts two runs that fail after the same lines as agreeing, and exits with 0.
 - A step is a call or a turn of a loop, so the two versions use different numbers of them. Without
