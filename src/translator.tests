@@ -166,6 +166,32 @@ test "the random programs use every kind of accumulator, and frames beside them"
   }
 }
 
+fn frame_count(source: Str) -> Int {
+  translate(checker.read_program(source)).groups
+    .sum(group => group.merged.treatments.count((_, treatment) => treatment is :frame(_, _)))
+}
+
+test "a final call saves no frame, even behind several conditions or a break" {
+  source = each(
+    `fn has(x, xs) { xs != [] and (head(xs) == x or has(x, tail(xs))) }`,
+    `fn odd(n) { n == 1 or n == -1 or n > 1 and odd(n - 2) }`,
+    `fn gcd(a, b) { return if a == b { a } else if a > b { gcd(a - b, b) } else { gcd(a, b - a) } }`,
+    `fn last(n) { r = 0; while n { r = last(n - 1); break }; r }`,
+  )
+
+  expect frame_count(source) == 0
+}
+
+test "a sum or a product accumulates, even if it's put in a variable first" {
+  source = each(
+    `fn fact(n) { return if n == 0 { 1 } else { n * fact(n - 1) } }`,
+    `fn fact(n) { if n == 0 { r = 1 } else { r = n * fact(n - 1) }; return r }`,
+    `fn size(xs) { if xs == [] { return 0 }; rest = size(tail(xs)); all = rest + 1; all }`,
+  )
+
+  expect frame_count(source) == 0
+}
+
 // The rewritten function, on one line.
 fn rewritten(source: Str) -> Text {
   translate(checker.read_program(source)).text.words().list().join(" ")
