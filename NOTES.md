@@ -28,6 +28,9 @@
 - The rewritten program is printed in one layout, without the source's comments.
 - Every function keeps its name and parameters. A group of several gets one more, `NAME_group`, which
   holds the loop. No added name clashes with one of the programmer's.
+- A call's value may reach its `return` through variables, and out of an `if` or by a `break`. But
+  any statement on the way that doesn't carry the value on, even `k = 2`, makes the call save a frame.
+- A variable that a loop assigns has no known kind after it, which can rule out an accumulator.
 - A call to a function outside the caller's group stays a call, even if it's final.
 - "May still be read" counts both sides of every condition. Passing a variable to a call counts too,
   unless it goes to a parameter of the same name, in the same group, that can't be read in turn.

@@ -87,7 +87,7 @@ fn Rewriter.block(edit self, block: [Statement]) -> List<Statement> {
     action: syntax.Action = match statement.action {
       :assign([target], [:call(call)]) if @members.has(call.callee) => {
         if @decisions[call.site] is :accumulate(plan) {
-          // All that follows is the return that did the pending work.
+          // All that follows is the pending work, and its return.
           @updates[call.site] = @updates_for(plan.operations)
           return out + @updates[call.site] + [Statement { ..statement, action: @final_call(call) }]
         }
@@ -102,6 +102,9 @@ fn Rewriter.block(edit self, block: [Statement]) -> List<Statement> {
     }
 
     out.push(Statement { action, line: statement.line })
+
+    // What follows an `if` or a loop may have been only for calls that are now final.
+    if not syntax.falls_through(out) { break }
   }
 
   out

@@ -1,29 +1,46 @@
-// Writes a random function whose one recursive call needs no frame. Its value takes a roundabout
-// way to the return: out of conditions, branches and loops, and from one variable to another.
+// Writes a random function with one recursive call, whose value takes a roundabout way to the
+// return: out of conditions, branches and loops, and from one variable to another.
 import random { Rng }
 import ./samples
 
-// `value` has the call's value, with any work that's been done to it, after `statements` have run.
-type Writer { rng: Rng, of_lists: Bool, statements: Text = "", value: Text = "f(n - 1)" }
+// What's done to the value on the way. Only tangled work may need a frame, since its operands may
+// be the variables that carry the value.
+pub type Work = nothing | safe | tangled
 
-// The function is f(n). Without `has_work` its call is final.
-pub fn function(seed: Int, has_work: Bool) -> Text {
+// `value` has the call's value, with any work that's been done to it, after `statements` have run.
+type Writer {
+  rng: Rng,
+  work: Work,
+  of_lists: Bool,
+  statements: Text = "",
+  value: Text = "f(n - 1)",
+}
+
+// The function is f(n).
+pub fn function(seed: Int, work: Work) -> Text {
   var rng = random.new(seed)
   of_lists = rng.chance(0.5)
-  var writer = Writer { rng, of_lists }
+  var writer = Writer { rng, work, of_lists }
   for _ in 0..writer.rng.below(4) {
-    if has_work { writer.add_work() }
+    writer.add_work()
     writer.add_condition()
   }
 
   for _ in 0..writer.rng.below(4) {
-    if has_work { writer.add_work() }
+    writer.add_work()
     writer.add_variable()
   }
 
-  if has_work { writer.add_work() }
+  writer.add_work()
+
+  // An accumulator needs to know the kind of the return, and a loop hides that of its variables.
+  if work is :safe and writer.statements.contains("break") {
+    writer.value.add(if of_lists { " ++ []" } else { " + 0" })
+  }
+
   start = "if n <= 0 \{ return {writer.other()} }; {writer.pick(["", "print n"])}"
-  "fn f(n) \{ {start}; {writer.statements}; return {writer.value} }"
+  setup = "a, b = {writer.other()}, {writer.other()}"
+  "fn f(n) \{ {start}; {setup}; {writer.statements}; return {writer.value} }"
 }
 
 fn Writer.pick(edit self, words: [Text]) -> Text { words[@rng.below(words.size)] }
@@ -34,12 +51,13 @@ fn Writer.other(edit self) -> Text {
 }
 
 fn Writer.add_work(edit self) {
-  if @rng.chance(0.3) { return }
+  if @work is :nothing or @rng.chance(0.3) { return }
   form = @pick(samples.pending_forms.map(each_form => Text(each_form)).filter(each_form => {
     (each_form.contains("::") or each_form.contains("++")) == @of_lists
   }))
 
-  @value = "({form.replace("E", @other()).replace("R", @value)})"
+  operand = if @work is :tangled { @pick(["a", "b"]) } else { @other() }
+  @value = "({form.replace("E", operand).replace("R", @value)})"
 }
 
 fn Writer.add_condition(edit self) {

@@ -1,6 +1,6 @@
 // Says what was done with each recursive call, and why, from what the passes recorded.
 import ./calls
-import ./pending { Obstacle }
+import ./pending { Obstacle, Plan }
 import ./printer { expr_text }
 import ./syntax { Call, Function, Program }
 import ./translator { RewrittenGroup, Translation }
@@ -73,7 +73,8 @@ fn choice_lines(
   decision = group.decisions.get(call.site)
   var lines = List<Text>(), mentioned = List<Text>()
   match (group.merged.treatments[call.site], decision) {
-    (:jump, none) => lines.push("Jump: it's the last thing that {caller} does.")
+    (:jump, none | some(:accumulate(Plan { operations: [], .. }))) =>
+      lines.push("Jump: it's the last thing that {caller} does.")
     (:jump, some(:accumulate(plan))) => {
       updates = group.accumulated.updates[call.site]
       lines.push(

@@ -130,7 +130,7 @@ fn Hoister.statement(edit self, statement: Statement, edit out: List<Statement>)
 }
 
 // Ends each path that reaches the end of `out` with a return. It moves the return into the branches
-// of an `if` that recurses, where it may show that a call is final, or can use an accumulator.
+// of an `if` that recurses, so that they needn't meet again in a state of their own.
 fn Hoister.add_return(self, edit out: List<Statement>, value: Expr, line: Int) {
   claim returns_after(old out, value, out) by { return_is_added(old out, value, out) }
 

@@ -72,9 +72,9 @@ pub fn Knowledge.doubtful_return(edit self, members: [Function], kind: Kind) -> 
   for member in members { @summaries[member.name].result = kind }
   var line: Int? = none
   for member in members {
-    @each_with_facts(member.body, (rest, facts) => {
-      if rest[0].action is :finish(value) and @kind_of(value, facts) != kind {
-        line = line else rest[0].line
+    @each_with_facts(member.body, (statement, facts) => {
+      if statement.action is :finish(value) and @kind_of(value, facts) != kind {
+        line = line else statement.line
       }
     })
   }
@@ -204,18 +204,17 @@ pub fn learn(expr: Expr, edit facts: Facts) {
   }
 }
 
-// Calls `visit` for each statement, with the rest of its block from there on, and the facts that
-// hold just before it.
-pub fn Knowledge.each_with_facts(self, body: [Statement], visit: fn([Statement], Facts)) {
+// Calls `visit` for each statement, with the facts that hold just before it.
+pub fn Knowledge.each_with_facts(self, body: [Statement], visit: fn(Statement, Facts)) {
   var facts = Facts()
   @walk(body, edit facts, visit)
 }
 
-fn Knowledge.walk(self, block: [Statement], edit facts: Facts, visit: fn([Statement], Facts)) {
-  for index, statement in block {
+fn Knowledge.walk(self, block: [Statement], edit facts: Facts, visit: fn(Statement, Facts)) {
+  for statement in block {
     if statement.action is :repeat(_, body) { forget_targets(body, edit facts) }
 
-    visit(block[index..], facts)
+    visit(statement, facts)
     for expr in statement.expressions() { learn(expr, edit facts) }
     match statement.action {
       :assign(targets, values) => {

@@ -76,7 +76,7 @@ spec fn silently(thing: Thing?) -> Outcome {
   Outcome { ending: if thing is some(given) { :gives(given) } else { :error } }
 }
 
-spec fn Outcome.then(self, next: Outcome) -> Outcome {
+pub spec fn Outcome.then(self, next: Outcome) -> Outcome {
   Outcome { lines: @lines + next.lines, ending: next.ending }
 }
 

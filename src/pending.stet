@@ -1,5 +1,5 @@
-// Decides, for each recursive call that isn't final, whether the work that waits for it may be done
-// first, on an accumulator.
+// Decides, for each recursive `x = f(…)`, whether the work that waits for it may be done first, on
+// an accumulator.
 //
 // That moves the work ahead of everything that the call does. So the work mustn't print or loop,
 // and if it may fail, the call mustn't print. Then a run that fails still fails after the same
@@ -8,7 +8,8 @@ part proofs/pending
 
 import ./knowledge { Facts, Kind, Knowledge }
 import ./meaning { Outcome, Thing, World, evaluate, value_of }
-import ./syntax { Call, Expr, Function, Operator, Site, Statement }
+import ./routes { Leg }
+import ./syntax { Call, Expr, Function, Operator, Site }
 
 // One thing that's done to the call's value r.
 pub type Operation =
@@ -54,15 +55,8 @@ pub spec fn Operation.cannot_fail(self, world: World) -> Bool {
   }
 }
 
-// Whether `returned` does just these operations to the variable `target`.
-spec fn stand_for(
-  operations: [Operation],
-  returned: Expr,
-  target: Text,
-  world: World,
-  r: Thing,
-) -> Bool {
-  spec outcome = evaluate(returned, world.set(target, r))
+// Whether `outcome` comes of doing just these operations to r.
+spec fn stand_for(operations: [Operation], outcome: Outcome, world: World, r: Thing) -> Bool {
   outcome.value() == all_done_to(operations, r, world)
     and if operations.all(operation => operation.is_quiet(world)) { outcome.is_quiet() }
 }
@@ -79,7 +73,7 @@ pub type Obstacle =
   | may_not_be_list(Expr)
   | doubtful_return(line: Int, Kind)
 
-// The outermost operation is first.
+// The outermost operation is first. If there are none, the call is final.
 pub data Plan { operations: List<Operation>, may_fail_sooner: Bool }
 
 pub type Decision = accumulate(Plan) | keep_frame(Obstacle)
@@ -104,14 +98,17 @@ pub fn decisions(members: [Function], edit known: Knowledge) -> Map<Site, Decisi
 
   planner = Planner { knowledge: known, doubtful_lines }
   names = Set.of(members.map(member => member.name))
+  routes_after = routes.after_calls(members)
   var decided = Map<Site, Decision>()
   for member in members {
-    known.each_with_facts(member.body, (rest, facts) => {
-      if rest[0].action is :assign([target], [:call(call)]) and names.has(call.callee) {
-        decided[call.site] = Decision.accumulate(
-          planner.plan(target, call, rest[1..], facts)
-        ) catch obstacle {
-          Decision.keep_frame(obstacle)
+    known.each_with_facts(member.body, (statement, facts) => {
+      if statement.action is :assign([_], [:call(call)]) and names.has(call.callee) {
+        decided[call.site] = if routes_after.get(call.site) is some(route) {
+          Decision.accumulate(planner.plan(call, route, facts)) catch obstacle {
+            Decision.keep_frame(obstacle)
+          }
+        } else {
+          :keep_frame(:more_work)
         }
       }
     })
@@ -120,13 +117,11 @@ pub fn decisions(members: [Function], edit known: Knowledge) -> Map<Site, Decisi
   decided
 }
 
-fn Planner.plan(self, target: Str, call: Call, following: [Statement], before: Facts) -> Plan {
+fn Planner.plan(self, call: Call, route: [Leg], before: Facts) -> Plan {
   // The operations are all that waits for the call.
-  claim if succeeds {
-    following.first()?.action is some(:finish(returned)) and every world: World, r: Thing {
-      if meaning.is_well_formed(returned) {
-        stand_for(result.operations, returned, target, world, r)
-      }
+  claim every world: World, r: Thing {
+    if succeeds and is_well_formed(route) {
+      stand_for(result.operations, routes.followed(route, r, world), world, r)
     }
   }
 
@@ -140,10 +135,7 @@ fn Planner.plan(self, target: Str, call: Call, following: [Statement], before: F
   // What the explanation promises. Either the call prints nothing, so no line is lost, or the
   // operations fail only where the original would have failed before it got to the call.
   claim every world: World {
-    if succeeds
-        and @trusts(world, before)
-        and following[0].action is :finish(returned)
-        and meaning.is_well_formed(returned) {
+    if succeeds and @trusts(world, before) and is_well_formed(route) {
       if result.may_fail_sooner {
         evaluate(:call(call), world).lines.is_empty()
       } else {
@@ -164,11 +156,7 @@ fn Planner.plan(self, target: Str, call: Call, following: [Statement], before: F
     }
   }
 
-  some(:finish(returned)) = following.first()?.action else fail Obstacle.more_work
-  uses = syntax.variables_in(returned).count(name => name == target)
-  if uses == 0 { fail Obstacle.value_unused }
-  if uses > 1 { fail Obstacle.value_reused }
-  operations = operations_on(target, returned)
+  operations = operations_along(route)
 
   // The loop applies the accumulator even to the value of a call that had nothing waiting for it,
   // as in `0 + x`, and that mustn't fail.
@@ -232,6 +220,68 @@ fn Planner.with_facts_from(self, arguments: [Expr], before: Facts) -> Facts {
   facts
 }
 
+spec fn is_well_formed(route: [Leg]) -> Bool {
+  every leg in route { meaning.is_well_formed(leg.next) }
+}
+
+// Each leg has to read its own variable once, and none that an earlier leg has set, since the
+// operands will be evaluated before any of those is.
+fn operations_along(route: [Leg]) -> List<Operation> {
+  claim if succeeds and is_well_formed(route) {
+    every operation in result {
+      if operation.operand() is some(e) { meaning.is_well_formed(e) }
+    }
+  }
+
+  claim every world: World, r: Thing {
+    if succeeds and is_well_formed(route) {
+      stand_for(result, routes.followed(route, r, world), world, r)
+    }
+  }
+
+  if route.any(leg => not syntax.variables_in(leg.next).has(leg.variable)) {
+    fail if route.size == 1 { Obstacle.value_unused } else { Obstacle.more_work }
+  }
+
+  var operations = List<Operation>(), read_later = Set<Text>()
+  for at, leg in route {
+    invariant if is_well_formed(route) {
+      every operation in operations {
+        if operation.operand() is some(e) { meaning.is_well_formed(e) }
+      }
+    }
+
+    invariant every name: Text {
+      if is_well_formed(route) and not read_later.has(name) { ignore(operations, name) }
+    }
+
+    invariant every world: World, r: Thing {
+      if is_well_formed(route) {
+        stand_for(operations, routes.followed(route[..at], r, world), world, r)
+      }
+    }
+
+    names = syntax.variables_in(leg.next)
+    if names.count(name => name == leg.variable) != 1 or read_later.has(leg.variable) {
+      fail Obstacle.value_reused
+    }
+
+    inner = operations_on(leg.variable, leg.next)
+    prove every world: World, r: Thing {
+      if is_well_formed(route) {
+        stand_for(operations + inner, routes.followed(route[..at + 1], r, world), world, r)
+      }
+    } by {
+      legs_add_up(operations, inner, route[..at + 1], world, r)
+    }
+
+    operations.append(inner)
+    read_later.extend(names.filter(name => name != leg.variable))
+  }
+
+  operations
+}
+
 // Follows `returned` down to the one place where it reads `target`.
 fn operations_on(target: Str, returned: Expr) -> List<Operation> {
   claim if succeeds and meaning.is_well_formed(returned) {
@@ -242,7 +292,13 @@ fn operations_on(target: Str, returned: Expr) -> List<Operation> {
 
   claim every world: World, r: Thing {
     if succeeds and meaning.is_well_formed(returned) and syntax.times_read(returned, target) == 1 {
-      stand_for(result, returned, target, world, r)
+      stand_for(result, evaluate(returned, world.set(target, r)), world, r)
+    }
+  }
+
+  claim every name: Text {
+    if succeeds and meaning.is_well_formed(returned) and syntax.times_read(returned, target) == 1 {
+      if name == target or syntax.times_read(returned, name) == 0 { ignore(result, name) }
     }
   }
 
@@ -258,7 +314,7 @@ fn operations_on(target: Str, returned: Expr) -> List<Operation> {
 
   prove every world: World, r: Thing {
     if meaning.is_well_formed(returned) and syntax.times_read(returned, target) == 1 {
-      stand_for(outer + inner, returned, target, world, r)
+      stand_for(outer + inner, evaluate(returned, world.set(target, r)), world, r)
     }
   } by {
     layers_add_up(outer, inner, operator, operands, at, target, world, r)

@@ -32,6 +32,34 @@ test "pending arithmetic and list building can accumulate" {
   expect decision("[]", "f(n - 1, x) ++ [n]") == sure([:append(e("[n]"))])
 }
 
+test "the work may be spread over several assignments" {
+  expect decision("0", "a = f(n - 1, x); b = a; b") == sure([])
+  expect decision("0", "a = f(n - 1, x) * 2; a = a - n; -a")
+    == sure([:negate, :subtract(e("n")), :multiply(e("2"))])
+
+  // The operand is the value that n had before the call.
+  expect decision("0", "a = f(n - 1, x); n = n + a; n") == sure([:add(e("n"))])
+}
+
+test "work on a variable that's set after the call has to wait for it" {
+  expect decision("0", "x = f(n - 1, x); a = x + 1; a * x") == :keep_frame(:value_reused)
+  expect decision("0", "n = f(n - 1, x) + 1; a = -n; b = a + 2; b * n")
+    == :keep_frame(:value_reused)
+  expect decision("0", "a = f(n - 1, x); n = 2; a + n * n") == :keep_frame(:more_work)
+  expect decision("0", "a = f(n - 1, x); b = 1 / 0; a") == :keep_frame(:more_work)
+}
+
+test "a call isn't final if its loop may go round again, or more follows the loop" {
+  rest = each(
+    "while x \{ x = f(n - 1, x) }; x",
+    "while x \{ x = f(n - 1, x); continue }; x",
+    "loop \{ loop \{ x = f(n - 1, x); break }; if x \{ break } }; x",
+    "loop \{ x = f(n - 1, x); break }; print; x",
+  )
+
+  expect decision("0", rest) == :keep_frame(:more_work)
+}
+
 test "work that may fail moves only ahead of calls that print nothing" {
   expect decision("0", "x + f(n - 1, x)")
     == :accumulate(Plan { operations: [:add(e("x"))], may_fail_sooner: true })

@@ -194,13 +194,18 @@ test "a sum or a product accumulates, even if it's put in a variable first" {
   expect frame_count(source) == 0
 }
 
-test "the way that a value takes to its return never costs a frame" (seed: Int, has_work: Bool) {
+test "the way that a value takes to its return never costs a frame" (
+  seed: Int,
+  work: detours.Work,
+) {
   for offset in 0..5 {
-    text = detours.function(seed +% offset, has_work)
+    text = detours.function(seed +% offset, work)
     expect_same_runs(text, ["[f(2), f(3), f(4), f(7), f(9)]"])
-    expect (text, frame_count(text)) == (text, 0)
+    if work is not :tangled { expect (text, frame_count(text)) == (text, 0) }
     source = checker.read_program(text)
-    expect has_work or explanation.explain(source, translate(source)).contains("Jump: ")
+    if work is :nothing {
+      expect explanation.explain(source, translate(source)).contains("Jump: ")
+    }
   }
 }
 

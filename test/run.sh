@@ -33,6 +33,10 @@ for i in $(seq 1 1998); do echo "fn f$i(n, k) { f$((i + 1))(n, k) }"; done >> re
 echo "fn f1999(n, k) { [k, f0(n - 1, 2)] } fn main() { f0(1, 7) }" >> relay.rec
 expect_value relay.rec "[7, 0]"
 
+# Work that waits for a call, in 50,000 statements.
+echo "fn f(n) { if n == 0 { return 0 }; x = f(n - 1); $(repeat 50000 'x = x + 1;') x } fn main() { f(2) }" > work.rec
+expect_value work.rec 100000
+
 # Code that's nested almost as deeply as it may be.
 echo "fn f(n) { if n < 1 { return 0 }; $(repeat 1980 'f(') n - 1 $(repeat 1980 ')') } fn main() { f(1) }" > calls.rec
 expect_value calls.rec 0

@@ -74,20 +74,8 @@ proof fn updates_add_up(
         meaning.unread_variable_is_ignored(expr, world, name, thing)
       }
 
-      same_work(inner, world, next, r)
+      pending.same_work(inner, world, next, r)
       updates_add_up(variables, inner, updates[1..], next, r)
     }
-  }
-}
-
-proof fn same_work(operations: [Operation], a: World, b: World, r: Thing) {
-  require every operation in operations {
-    if operation.operand() is some(e) { evaluate(e, a) == evaluate(e, b) }
-  }
-
-  claim pending.all_done_to(operations, r, a) == pending.all_done_to(operations, r, b)
-  claim every operation in operations {
-    operation.is_quiet(a) == operation.is_quiet(b)
-      and operation.cannot_fail(a) == operation.cannot_fail(b)
   }
 }
