@@ -20,6 +20,18 @@ fn main() { [total(upto(1, 1000000)), nest(500000) == nest(500000)] }
 END
 expect_value deep.rec "[500000500000, 1]"
 
+# A walk that takes linear time as it's written still does once it's rewritten.
+cat > keys.rec <<'END'
+fn keys(tree) {
+  if tree == [] { return [] }
+  [left, key, right] = tree
+  later = keys(right)
+  keys(left) ++ (key :: later)
+}
+fn main() { tree, n = [], 200000; while n { tree, n = [[], n, tree], n - 1 }; head(keys(tree)) }
+END
+test "$(timeout 30 "$PROGRAM" run keys.rec --rewritten)" = "=> 1"
+
 # One group of 2,000 functions.
 for i in $(seq 0 1999); do
   echo "fn f$i(n) { if n == 0 { 0 } else { f$(((i + 1) % 2000))(n - 1) / 1 + 1 } }"
