@@ -8,13 +8,24 @@ type Variables = Map<Text, Thing>
 type Control = onward | broke | continued | returned(Thing)
 type Stuck {}
 
-type Model { program: Program, lines: List<Text> = [] }
+// The list items that a run writes out or puts in front, and those that it copies from other lists.
+// As in Lisp, `++` and `reverse_onto` copy the left operand and share the right one.
+pub data Work { made: Int = 0, copied: Int = 0 }
+
+type Model { program: Program, lines: List<Text> = [], work: Work = Work {} }
 
 // The lines that main prints, and then "=> " and its value, or "error".
 pub fn transcript(program: Program) -> List<Text> {
   var model = Model { program }
   ending = ("=> " + model.call("main", []).text()) catch Stuck(_) { "error" }
   model.lines + [ending]
+}
+
+// Returns none if main fails.
+pub fn work_of(program: Program) -> Work? {
+  var model = Model { program }
+  _ = model.call("main", []) catch Stuck(_) { return none }
+  model.work
 }
 
 fn Thing.text(self) -> Text {
@@ -92,7 +103,17 @@ fn Model.eval(edit self, expr: Expr, variables: Variables) -> Thing {
       first = @eval(left, variables)
       if first.holds() == (operator is :either) { first } else { @eval(right, variables) }
     }
-    :apply(operator, operands) => operate(operator, @all(operands, variables))
+    :apply(operator, operands) => {
+      things = @all(operands, variables)
+      match operator {
+        :list => @work.made += things.size
+        :cons => @work.made += 1
+        :append | :reverse_onto => @work.copied += things[0].items().size
+        else => {}
+      }
+
+      operate(operator, things)
+    }
   }
 }
 

@@ -4,6 +4,7 @@ import ./explanation
 import ./flow
 import ./machine
 import ./mazes
+import ./model
 import ./samples
 
 // Only an accumulator may change which error a failing run ends with.
@@ -206,6 +207,39 @@ test "the way that a value takes to its return never costs a frame" (
     if work is :nothing {
       expect explanation.explain(source, translate(source)).contains("Jump: ")
     }
+  }
+}
+
+// An accumulator may copy an item once more, as when a prefix is reversed at the end.
+fn expect_no_more_copying(text: Str) {
+  source = checker.read_program(text)
+  original = model.work_of(source) else return
+  rewritten_work = model.work_of(translate(source).program) else panic("the original returned")
+  expect (text, rewritten_work.copied <= original.made + 2 * original.copied) == (text, true)
+}
+
+test "a long list that the original only shares isn't copied again and again" {
+  outer = each("E :: R", "E ++ R", "R ++ E")
+  inner = each("R", "E :: R", "E ++ R", "R ++ E")
+  lists = ["[]", "[n]", "xs", "n :: xs", "tail(xs)"]
+  for operand in lists {
+    for base in lists {
+      returned =
+        outer.replace("R", "({inner})").replace("E", "({operand})").replace("R", "f(n - 1, xs)")
+      for depth in 0..3 {
+        expect_no_more_copying("""
+          fn f(n, xs) \{ head(xs); if n == 0 \{ return {base} }; {returned} }
+          fn main() \{ xs = [{"1, ".repeat(20)}]; {"f({depth}, xs); ".repeat(5)} }
+          """)
+      }
+    }
+  }
+}
+
+test "a random program's rewrite doesn't copy much more than it did" (seed: Int) {
+  text = samples.program(seed)
+  if samples.observe(checker.read_program(text), steps: 2_000) is not none {
+    expect_no_more_copying(text)
   }
 }
 
