@@ -37,6 +37,8 @@
   A frame also leaves out a parameter that the loop never changes.
 - When the explanation says that an accumulator can't "add a way to fail", it may still fail where
   the call's arguments were about to, with its own error.
+- A rewritten program copies each list item at most one extra time. That's why it says
+  `if suffix { xs ++ suffix } else { xs }`, unless xs is written out in brackets.
 - An error in a rewritten run gives a line of the rewritten text.
 - `compare` counts two runs that fail after the same lines as agreeing, and exits with 0.
 - A step is a call or a turn of a loop, so the two versions use different numbers of them. Without

@@ -144,14 +144,15 @@ fn Rewriter.update(self, operation: Operation) -> Statement {
     :negate => :apply(:negate, [before])
     :cons(operand) => :apply(:cons, [operand, before])
     :prepend(operand) => :apply(:reverse_onto, [operand, before])
-    :append(operand) => :apply(:append, [operand, before])
+    :append(operand) => joined(operand, name)
   })
 }
 
 // What a member returns in place of `value`.
 fn Rewriter.answer(self, value: Expr) -> Expr {
   claim every world: World {
-    if are_ready(@variables, world) {
+    if are_ready(@variables, world)
+        and not (@variables.has(:suffix) and value_of(value, world) is some(:integer(_))) {
       value_of(result, world) == completed(@variables, value_of(value, world), world)
         and evaluate(result, world).lines == evaluate(value, world).lines
         and (evaluate(result, world).ending is :runs_on)
@@ -168,19 +169,29 @@ fn Rewriter.answer(self, value: Expr) -> Expr {
     }
   }
 
-  if @variables.get(:suffix) is some(suffix) {
-    answer = if answer is :apply(:list, []) {
-      :variable(suffix)
-    } else {
-      :apply(:append, [answer, :variable(suffix)])
-    }
-  }
-
+  if @variables.get(:suffix) is some(suffix) { answer = joined(answer, suffix) }
   if @variables.get(:prefix) is some(prefix) {
     answer = :apply(:reverse_onto, [:variable(prefix), answer])
   }
 
   answer
+}
+
+// Stands for `list ++ suffix`. That copies the list, which the original only did if there's a
+// suffix. One that's written out is short enough to copy anyway.
+fn joined(list: Expr, suffix: Str) -> Expr {
+  claim every world: World {
+    if world.get(suffix) is :list(_) and value_of(list, world) is not some(:integer(_)) {
+      evaluate(result, world) == evaluate(:apply(:append, [list, :variable(suffix)]), world)
+    }
+  }
+
+  both = Expr.apply(:append, [copy list, :variable(suffix)])
+  match list {
+    :apply(:list, []) => :variable(suffix)
+    :apply(:list, _) => both
+    else => :apply(:choose, [:variable(suffix), both, copy list])
+  }
 }
 
 fn Rewriter.scaled(self, value: Expr) -> Expr {
@@ -250,9 +261,12 @@ spec fn ignores(expr: Expr, variables: Map<Role, Text>) -> Bool {
   every _, name in variables { syntax.times_read(expr, name) == 0 }
 }
 
-// The planner sees to it that the work is quiet, and accumulators have names that it doesn't use.
+// The planner sees to it that the work is quiet and appends only lists, and accumulators have names
+// that it doesn't use.
 spec fn may_go_first(operation: Operation, variables: Map<Role, Text>, world: World) -> Bool {
-  operation.is_quiet(world) and if operation.operand() is some(e) { ignores(e, variables) }
+  operation.is_quiet(world)
+    and not operation.appends_integer(world)
+    and if operation.operand() is some(e) { ignores(e, variables) }
 }
 
 spec fn only_accumulators_differ(variables: Map<Role, Text>, a: World, b: World) -> Bool {

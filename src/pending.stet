@@ -55,6 +55,10 @@ pub spec fn Operation.cannot_fail(self, world: World) -> Bool {
   }
 }
 
+pub spec fn Operation.appends_integer(self, world: World) -> Bool {
+  self is :append(e) and value_of(e, world) is some(:integer(_))
+}
+
 // Whether `outcome` comes of doing just these operations to r.
 spec fn stand_for(operations: [Operation], outcome: Outcome, world: World, r: Thing) -> Bool {
   outcome.value() == all_done_to(operations, r, world)
@@ -142,6 +146,13 @@ fn Planner.plan(self, call: Call, route: [Leg], before: Facts) -> Plan {
         fail_at_once(call.arguments, world)
           or every operation in result.operations { operation.cannot_fail(world) }
       }
+    }
+  }
+
+  // A suffix stays a list, in any run that gets to the call.
+  claim every world: World {
+    if succeeds and @trusts(world, before) and not fail_at_once(call.arguments, world) {
+      every operation in result.operations { not operation.appends_integer(world) }
     }
   }
 

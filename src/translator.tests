@@ -214,6 +214,7 @@ test "the way that a value takes to its return never costs a frame" (
 fn expect_no_more_copying(text: Str) {
   source = checker.read_program(text)
   original = model.work_of(source) else return
+  expect_same_runs(text, ["main()"])
   rewritten_work = model.work_of(translate(source).program) else panic("the original returned")
   expect (text, rewritten_work.copied <= original.made + 2 * original.copied) == (text, true)
 }
