@@ -98,10 +98,7 @@ proof fn done_in_turn(outer: [Operation], inner: [Operation], world: World, r: T
       none
     }
 
-  if outer.size > 0 {
-    prove (outer + inner)[1..] == outer[1..] + inner
-    done_in_turn(outer[1..], inner, world, r)
-  }
+  if outer.size > 0 { done_in_turn(outer[1..], inner, world, r) }
 }
 
 pub proof fn same_work(operations: [Operation], a: World, b: World, r: Thing) {
