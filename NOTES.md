@@ -4,9 +4,15 @@
 
 - The spec doesn't say what a run that fails must do. Here the rewritten program fails too, after
   the same lines. Where an accumulator does its arithmetic sooner, the error may be a different
-  one, and a run that would have gone on forever in silence may stop with that error.
+  one, and a run that would have gone on forever in silence may stop with that error. `compare`
+  counts two runs that fail after the same lines as agreeing, and exits with 0. Should the error have
+  to be the same? Then `head(xs) + total(tail(xs))` and the like would need frames.
 - The spec doesn't give the language or the size of its integers. They have no limit here, since an
-  overflow would make it unsafe to regroup a sum or a product.
+  overflow would make it unsafe to regroup a sum or a product. A regrouped product can still be
+  slower, if it grows large before it meets a 0 that the original started from.
+- The spec doesn't say how fast a rewritten program must be. Its loop tests its states one by one,
+  which is easy to read, but a group of 200 functions can run 100 times slower than the original.
+  Should a large group find its state by halving, with nested `if step < N`?
 
 ## Rules that must always hold
 
@@ -40,6 +46,5 @@
 - A rewritten program copies each list item at most one extra time. That's why it says
   `if suffix { xs ++ suffix } else { xs }`, unless xs is written out in brackets.
 - An error in a rewritten run gives a line of the rewritten text.
-- `compare` counts two runs that fail after the same lines as agreeing, and exits with 0.
 - A step is a call or a turn of a loop, so the two versions use different numbers of them. Without
   `--steps` or `--stack`, only memory limits a run.
