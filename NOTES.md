@@ -1,23 +1,9 @@
 # Notes
 
-## Open questions about the spec
-
-- The spec doesn't say what a run that fails must do. Here the rewritten program fails too, after
-  the same lines. Where an accumulator does its arithmetic sooner, the error may be a different
-  one, and a run that would have gone on forever in silence may stop with that error. `compare`
-  counts two runs that fail after the same lines as agreeing, and exits with 0. Should the error have
-  to be the same? Then `head(xs) + total(tail(xs))` and the like would need frames.
-- The spec doesn't give the language or the size of its integers. They have no limit here, since an
-  overflow would make it unsafe to regroup a sum or a product. A regrouped product can still be
-  slower, if it grows large before it meets a 0 that the original started from.
-- The spec doesn't say how fast a rewritten program must be. Its loop tests its states one by one,
-  which is easy to read, but a group of 200 functions can run 100 times slower than the original.
-  Should a large group find its state by halving, with nested `if step < N`?
-
 ## Rules that must always hold
 
 1. My rewritten program returns the same values as the one I wrote.
-2. It prints the same lines in the same order, even in a run that ends with an error.
+2. It prints the same lines in the same order. A run that fails still fails, after the same lines.
 3. No function in it calls itself, directly or through others.
 4. A saved frame holds only variables that may still be read after the call.
 5. What I'm shown is a program in my own language, and it's the very one that gets run and compared.
@@ -25,6 +11,14 @@
 
 ## Other rules
 
+- Where an accumulator does its work sooner, a run that fails may end with a different error, and one
+  that would go on forever in silence may stop with an error instead.
+- If both runs print the same lines and then fail with different messages, line numbers aside,
+  `compare` ends with `Both versions fail after the same lines, but with different errors.` It still
+  exits with 0.
+- Integers have no size limit. A regrouped product may be slower than the original, as when it grows
+  large before it meets a 0.
+- A long `return` may be copied into each branch that leads to it, though that makes a rewrite slow.
 - Reading a variable that may have no value, and a statement that can never run, are refused before
   anything runs.
 - Code that's nested more than 2,000 levels deep, before or after the rewrite, is refused, since it
