@@ -39,6 +39,14 @@ done > ring.rec
 echo "fn main() { f0(3000) }" >> ring.rec
 expect_value ring.rec 3000
 
+# A ring in which each function ends by calling the one before it stays quick, however large it is.
+for size in 2000 200; do
+  for i in $(seq 0 $((size - 1))); do
+    echo "fn f$i(n) { if n == 0 { $i } else { f$(((i + size - 1) % size))(n - 1) } }"
+  done > backward.rec
+  test "$(timeout 30 "$PROGRAM" run backward.rec 'f0(3000007)' --rewritten --stack 2)" = "=> $((size - 7))"
+done
+
 # A parameter that's saved by the first of 2,000 functions, and only read by the last.
 echo "fn f0(n, k) { if n == 0 { return 0 }; f0(0, 1); f1(n, k) }" > relay.rec
 for i in $(seq 1 1998); do echo "fn f$i(n, k) { f$((i + 1))(n, k) }"; done >> relay.rec
