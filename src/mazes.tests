@@ -5,10 +5,10 @@ import random { Rng }
 
 type Writer { rng: Rng, size: Int, marks: Int = 0 }
 
-// Its functions are f0 and up to two more, and each takes (n, a, b).
-pub fn program(seed: Int) -> Text {
+// Its functions are f0, f1 and so on, and each takes (n, a, b).
+pub fn program(seed: Int, max_functions: Int = 3) -> Text {
   var rng = random.new(seed)
-  size = 1 + rng.below(3)
+  size = 1 + rng.below(max_functions)
   var writer = Writer { rng, size }, out = ""
   for index in 0..size {
     body = writer.block(3, 0, may_jump: false)

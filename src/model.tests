@@ -10,9 +10,11 @@ type Stuck {}
 
 // The list items that a run writes out or puts in front, and those that it copies from other lists.
 // As in Lisp, `++` and `reverse_onto` copy the left operand and share the right one.
-pub data Work { made: Int = 0, copied: Int = 0 }
+// A search is the reads of `step` from one assignment or call to the next, so in a rewritten loop
+// it's the tests that are made to reach a state, however those are laid out.
+pub data Work { made: Int = 0, copied: Int = 0, longest_search: Int = 0 }
 
-type Model { program: Program, lines: List<Text> = [], work: Work = Work {} }
+type Model { program: Program, lines: List<Text> = [], work: Work = Work {}, search: Int = 0 }
 
 // The lines that main prints, and then "=> " and its value, or "error".
 pub fn transcript(program: Program) -> List<Text> {
@@ -54,6 +56,7 @@ fn Model.call(edit self, name: Str, arguments: [Thing]) -> Thing {
     else panic("checked")
   var variables = Variables()
   bind(edit variables, function.parameters, arguments)
+  @search = 0
   if @block(function.body, edit variables) is :returned(thing) { thing } else { bit(false) }
 }
 
@@ -65,7 +68,10 @@ fn bind(edit variables: Variables, names: [Text], things: [Thing]) {
 fn Model.block(edit self, block: [Statement], edit variables: Variables) -> Control {
   for statement in block {
     match statement.action {
-      :assign(targets, values) => bind(edit variables, targets, @all(values, variables))
+      :assign(targets, values) => {
+        bind(edit variables, targets, @all(values, variables))
+        @search = 0
+      }
       :unpack(targets, value) => bind(edit variables, targets, @eval(value, variables).items())
       :evaluate(value) => _ = @eval(value, variables)
       :print(values) => @lines.push(@all(values, variables).map(thing => thing.text()).join(" "))
@@ -95,7 +101,11 @@ fn Model.all(edit self, values: [Expr], variables: Variables) -> List<Thing> {
 fn Model.eval(edit self, expr: Expr, variables: Variables) -> Thing {
   match expr {
     :number(n) => :integer(Integer.parse_decimal(n.decimal()) else panic("it has digits"))
-    :variable(name) => variables[name]
+    :variable(name) => {
+      if name == "step" { @search += 1 }
+      @work.longest_search = max(@work.longest_search, @search)
+      variables[name]
+    }
     :call(call) => @call(call.callee, @all(call.arguments, variables))
     :apply(:choose, [condition, yes, no]) =>
       @eval(if @eval(condition, variables).holds() { yes } else { no }, variables)

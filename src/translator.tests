@@ -1,3 +1,4 @@
+import random
 import ./comparison
 import ./detours
 import ./explanation
@@ -242,6 +243,49 @@ test "a random program's rewrite doesn't copy much more than it did" (seed: Int)
   if samples.observe(checker.read_program(text), steps: 2_000) is not none {
     expect_no_more_copying(text)
   }
+}
+
+// A loop of up to eight states may test them all. Any other gets a test for each halving, and one
+// more.
+fn expect_short_searches(text: Str) {
+  expect_same_runs(text, ["main()"])
+  translation = translate(checker.read_program(text))
+  states = translation.text.count("# ")
+  allowed = if states <= 8 { states } else { (states - 1).bit_width() + 1 }
+  work = model.work_of(translation.program) else panic("the original returns")
+  expect (text, min(work.longest_search, allowed)) == (text, work.longest_search)
+}
+
+// Each of `size` functions calls the next in a ring, in one of these ways. They're written in any
+// order.
+fn shuffled_ring(size: Int, seed: Int) -> Text {
+  ways = ["CALL", "1 + CALL", "CALL % 7 + n", "while n \{ print CALL; break }; n"]
+  var rng = random.new(seed)
+  var functions = List.filled_by(size, at => {
+    body = ways[rng.below(ways.size)].replace("CALL", "f{(at + 1) % size}(n - 1)")
+    "fn f{at}(n) \{ if n == 0 \{ return {at} }; {body} }\n"
+  })
+
+  rng.shuffle(edit functions)
+  entries = List.filled_by(size, at => "f{at}(2)").join(", ")
+  "{functions.join("")}fn main() \{ [{entries}, f0({size})] }"
+}
+
+test "every entry, jump and return from a frame finds its state in a few tests" (seed: Int) {
+  for size in [1 + seed.floor_mod(12), 1 + seed.floor_mod(150)] {
+    expect_short_searches(shuffled_ring(size, seed))
+  }
+}
+
+test "a ring of any size finds its states in a few tests" {
+  size = each(1..=40)
+  expect_short_searches(shuffled_ring(size, size))
+}
+
+test "a large group of nested loops and ifs takes the same path as the original" (seed: Int) {
+  text = mazes.program(seed, max_functions: 20)
+  starts = List.filled_by(text.count("fn "), at => "f{at}(3, 1, 2)")
+  expect_same_runs(text, starts.map(start => start[..]))
 }
 
 // The rewritten function, on one line.
