@@ -28,6 +28,10 @@
 - The rewritten program is printed in one layout, without the source's comments.
 - Every function keeps its name and parameters. A group of several gets one more, `NAME_group`, which
   holds the loop. No added name clashes with one of the programmer's.
+- The tests that a loop makes to reach its next state grow only with the logarithm of the number of
+  states: for entries, jumps and returns from frames, in whatever order the functions are written.
+  Up to eight states are one row of `if step == N` blocks. More are halved by `if step < N` blocks,
+  and each keeps its number and its comment. Those blocks count as levels of nesting.
 - A call's value may reach its `return` through variables, and out of an `if` or by a `break`. But
   any statement on the way that doesn't carry the value on, even `k = 2`, makes the call save a frame.
 - A variable that a loop assigns has no known kind after it, which can rule out an accumulator.

@@ -17,9 +17,10 @@ fn loop_of(function: Function) -> Loop? {
   some(:repeat(none, turn)) = function.body.last()?.action else return none
   :assign([stack], [:apply(:list, [:apply(:list, [_])])]) =
     (try function.body.get(function.body.size - 2)).action else return none
-  :branch(:apply(:equal, [:variable(step), _]), _, _) = turn[0].action else panic("it has states")
+  states = states_in(turn)
+  :branch(:apply(:equal, [:variable(step), _]), _, _) = states[0].action else panic("it has states")
   var found = Loop { step, stack, states: [], unpacked: Map() }
-  for number, state in turn {
+  for number, state in states {
     :branch(_, body, []) = state.action else panic("a state is an if")
     if body.first()?.action is some(:unpack(names, top))
         and printer.expr_text(top) == "head({stack})" {
@@ -31,6 +32,17 @@ fn loop_of(function: Function) -> Loop? {
   }
 
   found
+}
+
+// A large loop has its states inside `if step < N` blocks.
+fn states_in(block: [Statement]) -> List<Statement> {
+  block.flat_map(statement => {
+    if statement.action is :branch(:apply(:less, _), lower, []) {
+      states_in(lower)
+    } else {
+      [statement]
+    }
+  })
 }
 
 data Frame { resume: Int, saved: List<Text> }
@@ -163,6 +175,11 @@ test "the printed program may read each variable that a frame holds" (seed: Int)
       expect (source, frames_in(source).filter(frame => frame.contains("?"))) == (source, [])
     }
   }
+}
+
+test "a large group's frames hold only what the printed program may read" (seed: Int) {
+  source = mazes.program(seed, max_functions: 20)
+  expect (source, frames_in(source).filter(frame => frame.contains("?"))) == (source, [])
 }
 
 test "the random programs save many frames for that search to follow" {

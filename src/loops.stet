@@ -3,11 +3,14 @@
 //
 // The loop is a row of `if step == N` blocks, called states. The first ones are where the members
 // start, and more are added wherever control can arrive by a jump. A frame is a list of the state
-// to resume and the saved variables. The frame at the bottom resumes a state that returns.
+// to resume and the saved variables. The frame at the bottom resumes a state that returns. In a
+// long row, nested `if step < N` blocks let a jump skip half of the states at a time.
 import ./calls
 import ./flow
 import ./names { Names }
 import ./syntax { Call, Expr, Function, Site, Statement, assignment, integer }
+
+const max_states_without_halving = 8
 
 pub type Treatment = jump | frame(resume: Int, saved: List<Text>)
 
@@ -259,25 +262,42 @@ fn Merger.functions(
 }
 
 fn Merger.dispatch(self) -> List<Statement> {
-  var turn = List<Statement>()
+  halves = @states.size > max_states_without_halving
+  var row = List<Statement>()
   for number, state in @states {
+    // Running off the end of a state is as good as `continue`, since every state tests `step`
+    // first. It's slower in a long row, though, unless the very next state is due.
+    again = Statement { action: :again }
     var body = state.body
-    drop_last_continue(edit body)
+    drop_last_continue(edit body, if halves { @go(number + 1, number) } else { [again] })
     if @states.size == 1 { return body }
-    is_due = Expr.apply(:equal, [:variable(@step), integer(number)])
-    turn.push(Statement { action: :branch(is_due, body, []), note: state.note })
+    row.push(Statement { action: :branch(@step_test(:equal, number), body, []), note: state.note })
   }
 
-  turn
+  if halves { @halved(row, 0) } else { row }
 }
 
-// Running off the end of a state is as good as `continue`, since every state tests `step` first.
-fn drop_last_continue(edit block: List<Statement>) {
-  if block.last()?.action is some(:again) {
+// `row` has the states from number `first` on. Its upper half needs no `else`, since a state in the
+// lower half only runs on into it to reach its first state.
+fn Merger.halved(self, row: [Statement], first: Int) -> List<Statement> {
+  half = row.size / 2
+  if half < 2 { return copy row }
+  lower = @halved(row[..half], first)
+  [Statement { action: :branch(@step_test(:less, first + half), lower, []) }]
+    + @halved(row[half..], first + half)
+}
+
+fn Merger.step_test(self, comparison: syntax.Operator, number: Int) -> Expr {
+  :apply(comparison, [:variable(@step), integer(number)])
+}
+
+// Drops the `continue` from each path whose last statements are `ending`.
+fn drop_last_continue(edit block: List<Statement>, ending: [Statement]) {
+  if block.ends_with(ending) {
     _ = block.pop()
   } else if not block.is_empty() and edit block[block.size - 1].action is :branch(_, yes, no) {
-    drop_last_continue(edit yes)
-    drop_last_continue(edit no)
+    drop_last_continue(edit yes, ending)
+    drop_last_continue(edit no, ending)
   }
 }
 

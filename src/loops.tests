@@ -47,3 +47,40 @@ test "members enter a shared loop at their own state" {
     "fn a(x) \{\n  return a_group(0, x, 0)\n}\n\nfn b(x, y) \{\n  return a_group(1, x, y)\n}\n"
   )
 }
+
+// Each function calls the one that's `stride` further on.
+fn ring(size: Int, stride: Int) -> Text {
+  List.filled_by(size, at => "fn f{at}() \{ f{(at + stride).floor_mod(size)}() }").join("\n")
+}
+
+// The first function's loop, on one line.
+fn loop_text(source: Str) -> Text {
+  rewritten(source).cut_text("\n\n").0.words().list().join(" ")
+}
+
+test "a loop of up to eight states is one row" {
+  size = each(2..=8)
+  states = List.filled_by(size, at => {
+    "# Start of f{at}. if step == {at} \{ step = {(at - 1).floor_mod(size)} }"
+  })
+
+  expect loop_text(ring(size, -1)) == "fn f0_group(step) \{ loop \{ {states.join(" ")} } }"
+}
+
+test "a larger loop is halved, and a jump to the very next state still runs on into it" {
+  states = List.filled_by(9, at => {
+    "# Start of f{at}. if step == {at} \{ {if at < 8 { "step = {at + 1}" } else { "step = 0 continue" }} }"
+  })
+
+  lower = "if step < 2 \{ {states[..2].join(" ")} } {states[2..4].join(" ")}"
+  upper = "if step < 6 \{ {states[4..6].join(" ")} } {states[6..].join(" ")}"
+  expect loop_text(ring(9, 1))
+    == "fn f0_group(step) \{ loop \{ if step < 4 \{ {lower} } {upper} } }"
+}
+
+test "each state of a large loop keeps its number and its comment" {
+  size = each(9, 16, 17, 200)
+  text = loop_text(ring(size, -1))
+  expect text.count("# ") == size
+  for at in 0..size { expect text.contains("# Start of f{at}. if step == {at} \{") }
+}

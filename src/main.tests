@@ -130,6 +130,88 @@ test "the classics give their known answers on a shallow stack" with scenarios {
   })
 }
 
+test "rewrite prints a small group's states in a row" with scenarios {
+  source = List.filled_by(3, at => {
+    "fn f{at}(n) \{ if n == 0 \{ {at} } else \{ f{(at + 1) % 3}(n - 1) } }\n"
+  })
+
+  with_tool(() => {
+    expect run_command("rewrite -", input: source.join("")) == CommandResult {
+      stdout: """
+        fn f0_group(step, n) \{
+          loop \{
+            # Start of f0.
+            if step == 0 \{
+              if n == 0 \{
+                return 0
+              } else \{
+                n = n - 1
+                step = 1
+              }
+            }
+            # Start of f1.
+            if step == 1 \{
+              if n == 0 \{
+                return 1
+              } else \{
+                n = n - 1
+                step = 2
+              }
+            }
+            # Start of f2.
+            if step == 2 \{
+              if n == 0 \{
+                return 2
+              } else \{
+                n = n - 1
+                step = 0
+              }
+            }
+          }
+        }
+
+        fn f0(n) \{
+          return f0_group(0, n)
+        }
+
+        fn f1(n) \{
+          return f0_group(1, n)
+        }
+
+        fn f2(n) \{
+          return f0_group(2, n)
+        }
+
+        """,
+    }
+  })
+}
+
+test "a large group with calls in its loops runs on a shallow stack" with scenarios {
+  source = List.filled_by(12, at => """
+    fn g{at}(n) \{
+      if n <= 0 \{ return {at} }
+      k = 0
+      a = 0
+      while k < 2 \{
+        k = k + 1
+        if (n + k) % 5 == 0 \{ continue }
+        a = a * 3 + g{(at + 7) % 12}(n - k)
+        if a % 4 == 0 \{ break }
+      }
+      if n >= 11 \{ print {at}, n, a }
+      (a + {at}) % 101
+    }
+    """)
+
+  with_tool(() => {
+    expect run_command("run - 'g3(16)' --rewritten --stack 2", input: source.join("\n"))
+      == CommandResult {
+        stdout: "7 11 16\n0 12 75\n5 14 75\n10 15 80\n0 11 56\n5 12 56\n10 14 61\n3 16 341\n=> 41\n",
+      }
+  })
+}
+
 test "explain says what became of each call" with scenarios {
   with_tool(() => {
     expect run_command("explain -", input: `fn f() { f() }`) == CommandResult {
