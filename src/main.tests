@@ -220,6 +220,26 @@ test "explain says what became of each call" with scenarios {
   })
 }
 
+test "a lone CR ends a comment, a statement and a line" with scenarios {
+  with_tool(() => {
+    expect run_command("run -", input: "# A greeting.\rfn main() \{\r  print 1\r  2\r}\r")
+      == CommandResult { stdout: "1\n=> 2\n" }
+
+    mixed = "# Counts down.\rfn f(n) \{\r\n  if n == 0 \{ return 0 }\r\r  f(n - 1)\n}\r"
+      + "# The entry.\rfn main() \{ f(3) }\r"
+    expect run_command("explain -", input: mixed) == CommandResult {
+      stdout: """
+        f calls itself.
+          line 5: f(n - 1)
+            Jump: it's the last thing that f does.
+
+        Not recursive, and so not changed: main.
+
+        """,
+    }
+  })
+}
+
 // Changes one byte of a valid program, or removes it.
 test "a damaged program is refused or rewritten, and never causes a panic" (
   position: u16,
