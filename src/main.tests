@@ -1,5 +1,7 @@
 // These tests run the real main on a simulated machine.
+import random
 import server/scenarios { CommandResult, run_command }
+import ./samples
 
 const tour: [u8] = embed "../examples/tour.rec"
 const classics: [u8] = embed "../examples/classics.rec"
@@ -236,6 +238,41 @@ test "a lone CR ends a comment, a statement and a line" with scenarios {
         Not recursive, and so not changed: main.
 
         """,
+    }
+  })
+}
+
+// Gives each line any of the three ends.
+fn with_any_line_ends(lines: [Text], edit rng: random.Rng) -> Text {
+  var text = ""
+  for line in lines {
+    text.add(line)
+
+    // An LF straight after a CR would make one line end of the two.
+    ends: List<Text> = if text.ends_with("\r") { ["\r", "\r\n"] } else { ["\r", "\r\n", "\n"] }
+    text.add(ends[rng.below(ends.size)])
+  }
+
+  text
+}
+
+// The programs get comments, blank lines and breaks inside brackets, and some get a mistake.
+test "a file's line ends change no answer" (seed: Int) with scenarios {
+  var rng = random.new(seed)
+  var lines = samples.program(seed).replace("[1, 2]", "[1, # one\n2]").lines().flat_map(line => {
+    layouts: List<List<Text>> = [[line], ["{line} # after"], ["# before", line], ["", line, ""]]
+    layouts[rng.below(layouts.size)]
+  })
+
+  if rng.chance(0.3) {
+    lines[rng.below(lines.size)] = ["?", "x = ", "print x y"][rng.below(3)]
+  }
+
+  mixed = with_any_line_ends(lines, edit rng)
+  with_tool(() => {
+    for command in ["rewrite -", "explain -", "run - --steps 500", "compare - --steps 500"] {
+      expected = run_command(command, input: lines.join("\n") + "\n")
+      expect run_command(command, input: mixed) == expected
     }
   })
 }
