@@ -8,6 +8,7 @@
 4. A saved frame holds only variables that may still be read after the call.
 5. What I'm shown is a program in my own language, and it's the very one that gets run and compared.
 6. The explanation covers every recursive call, and says what was really done with it.
+7. Which line ends my file uses changes no answer.
 
 ## Other rules
 
@@ -19,6 +20,8 @@
 - Integers have no size limit. A regrouped product may be slower than the original, as when it grows
   large before it meets a 0.
 - A long `return` may be copied into each branch that leads to it, though that makes a rewrite slow.
+- LF, CR LF and a lone CR are each one line end, in any mix, for comments, statements and line
+  numbers alike. The call that's given to `run` or `compare` may end with one too.
 - Reading a variable that may have no value, and a statement that can never run, are refused before
   anything runs.
 - Code that's nested more than 2,000 levels deep, before or after the rewrite, is refused, since it

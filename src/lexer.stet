@@ -35,7 +35,8 @@ const symbols: List<Text> = [
   ";",
 ]
 
-const blanks = ascii_set(" \t\r")
+const blanks = ascii_set(" \t")
+const line_end_bytes = ascii_set("\r\n")
 const word_bytes = ascii_set_where(c => c is 'a'..='z' | 'A'..='Z' | '0'..='9' | '_')
 
 fn word_kind(word: Str) -> TokenKind {
@@ -48,13 +49,13 @@ pub fn tokens(text: Str) -> List<Token> {
   var line = 1, line_start = 0, open_brackets = 0
   loop {
     input.skip_while(blanks)
-    if input.eat("#") { _ = input.eat_until('\n') }
+    if input.eat("#") { _ = input.eat_until_one_of(line_end_bytes) }
     column = input.offset() - line_start + 1
     next = input.peek() else break
     word = input.eat_while(word_bytes)
     if not word.is_empty() {
       found.push(Token { kind: word_kind(word), text: word, line, column })
-    } else if input.eat("\n") {
+    } else if input.eat("\r\n") or input.eat("\n") or input.eat("\r") {
       if open_brackets == 0 {
         found.push(Token { kind: :line_end, text: "\n", line, column })
       }

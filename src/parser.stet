@@ -26,6 +26,7 @@ pub fn parse(text: Str) -> Program {
 pub fn parse_expression(text: Str) -> Expr {
   var parser = Parser { tokens: lexer.tokens(text) }
   expr = parser.expression()
+  parser.skip_line_ends()
   if parser.peek().kind is not :end { fail parser.expected("the end of the expression") }
   expr
 }

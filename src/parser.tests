@@ -19,6 +19,12 @@ test "operators bind as usual" {
   expect parse_expression(text) == parse_expression(grouped)
 }
 
+test "an expression by itself may have a line end after it, but nothing more" {
+  end = each("\n", "\r\n", "\r")
+  expect parse_expression("f(1){end}") == parse_expression("f(1)")
+  expect parse_expression("f(1){end}+ 2") fails Mistake { line: 2, .. }
+}
+
 test "a function returns the expression that it ends with" {
   expect parse(`fn f(n) { n; if n { 1 } else if 2 { 3 } }`)
     == parse(`fn f(n) { n; if n { return 1 } else { if 2 { return 3 } } }`)
