@@ -85,6 +85,34 @@ test "it names each update in order, each temporary, and the return that's in do
     """
 }
 
+test "a temporary that's only named in another's meaning is explained too" {
+  source = """
+    fn f(n) \{
+      if n <= 0 \{ return 1 }
+      [f(n - 1) * 2, f(n - 2) + 1, f(n - 3)]
+    }
+    """
+
+  expect explained(source) == """
+    f calls itself.
+      line 3: f(n - 1)
+        Frame: more work follows the call.
+        It saves n, and resumes at step 1.
+      line 3: f(n - 2)
+        Frame: more work follows the call.
+        It saves n and t2, and resumes at step 2.
+        Here t2 is t1 * 2.
+        Here t1 is f(n - 1).
+      line 3: f(n - 3)
+        Frame: an accumulator can't stand for the pending list.
+        It saves t2 and t4, and resumes at step 3.
+        Here t2 is t1 * 2.
+        Here t4 is t3 + 1.
+        Here t3 is f(n - 2).
+
+    """
+}
+
 test "a frame's reason names what's in the way" {
   (body, reason) = each(
     ("f(n); 1", "something else is returned after the call."),
