@@ -231,6 +231,58 @@ test "each accumulator's updates are those in the printed program, in the same o
   expect told.sorted() == printed.sorted()
 }
 
+const punctuation = ascii_set_where(c => c is not 'a'..='z' | '0'..='9' | '_')
+
+// The words such as t1, in order.
+fn temporaries_in(line: Str) -> List<Text> {
+  line.split_in(punctuation).filter_map(word => {
+    _ = try (try word.strip_prefix("t")).to_int()
+    Text(word)
+  })
+}
+
+// This reads only the text, so the source mustn't have a name such as t1 of its own.
+fn expect_temporaries_explained(text: Str) {
+  functions = checker.read_program(text).functions
+  var explained_in = Map<Text, Set<Text>>()
+  for call in explained(text).split_text("\n  line ").list()[1..] {
+    line_number = call.cut(':').0.to_int() else panic("a call starts with its line")
+    caller = functions.last_where(function => function.line <= line_number) else panic("it has one")
+    edit so_far = explained_in.get_or_insert(caller.name, Set())
+    lines = call.lines().filter(line => line.starts_with("    "))
+
+    // What a call saves or accumulates is explained each time, and any other name just once.
+    held = lines.filter(line => line.contains("It saves ") or line.contains("Accumulator: "))
+    var expected = Set.of(held.flat_map(line => temporaries_in(line))).keys()
+    so_far.extend(expected)
+    for name in lines.flat_map(line => temporaries_in(line)) {
+      if so_far.add(name) { expected.push(name) }
+    }
+
+    told = lines.last_items(expected.size).map(line => Text(line.cut_text(" is ").0))
+    expect (call, told) == (call, expected.map(name => "    Here {name}"))
+    expect call.count("Here ") == expected.size
+  }
+}
+
+test "each temporary that a function's explanation mentions is explained there, in order" (
+  seed: Int,
+) {
+  for offset in 0..5 {
+    expect_temporaries_explained(samples.program(seed +% offset).replace("t1", "own"))
+  }
+}
+
+test "so are temporaries that are made from others, several deep" {
+  forms = ["[A, B]", "A * 2 + B", "same(A) - B", "-A :: B", "(A and B)", "f(A + 1) * B"]
+  (outer, middle) = (each(forms), each(forms))
+  for inner in forms {
+    operand = middle.replace("A", "({inner})").replace("A", "f(n)").replace("B", "f(1)")
+    value = outer.replace("A", "({operand})").replace("B", "f(2)")
+    expect_temporaries_explained("fn same(x) \{ x }\nfn f(n) \{ if n \{ {value} } }")
+  }
+}
+
 // The variable that's set to `[[N]]` before the function's loop.
 fn stack_variable(function: Function) -> Text? {
   if function.body.last()?.action is not some(:repeat(none, _)) { return none }
