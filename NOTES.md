@@ -9,6 +9,7 @@
 5. What I'm shown is a program in my own language, and it's the very one that gets run and compared.
 6. The explanation covers every recursive call, and says what was really done with it.
 7. Which line ends my file uses changes no answer.
+8. Every temporary that a function's explanation mentions is explained there.
 
 ## Other rules
 
@@ -42,6 +43,9 @@
 - "May still be read" counts both sides of every condition. Passing a variable to a call counts too,
   unless it goes to a parameter of the same name, in the same group, that can't be read in turn.
   A frame also leaves out a parameter that the loop never changes.
+- A call's explanation has a "Here" line for each temporary that it saves or accumulates. After those
+  comes one for each other temporary that its lines mention, the added lines included, in order of
+  first mention, unless a "Here" line of that function has explained it already.
 - When the explanation says that an accumulator can't "add a way to fail", it may still fail where
   the call's arguments were about to, with its own error.
 - A rewritten program copies each list item at most one extra time. That's why it says

@@ -5,6 +5,9 @@ import ./printer { expr_text }
 import ./syntax { Call, Function, Program }
 import ./translator { RewrittenGroup, Translation }
 
+// What a temporary stands for, in words that can follow "t1 is", and the variables that those name.
+type Meaning { words: Text, mentioned: List<Text> = [] }
+
 pub fn explain(source: Program, translation: Translation) -> Text {
   var sections = translation.groups
     .sorted_by(group => group.source.members[0].line)
@@ -34,29 +37,33 @@ fn group_text(group: RewrittenGroup) -> Text {
   members = Set.of(names)
   for index, member in group.source.members {
     temporaries = temporaries_of(member, group.hoisted[index])
+    var explained = Set<Text>()
     for call in calls.in_block(member.body) {
       if not members.has(call.callee) { continue }
       out.add("  line {call.site.line}: {printer.call_text(call)}\n")
-      for line in choice_lines(call, member.name, group, temporaries) { out.add("    {line}\n") }
+      (choice, mentioned) = choice_lines(call, member.name, group)
+      for line in choice + here_lines(mentioned, temporaries, edit explained) {
+        out.add("    {line}\n")
+      }
     }
   }
 
   out
 }
 
-// What each variable that hoisting added stands for, in words that can follow "t1 is".
-fn temporaries_of(member: Function, hoisted: Function) -> Map<Text, Text> {
-  var own = Set<Text>(), meanings = Map<Text, Text>()
+// The variables that hoisting added.
+fn temporaries_of(member: Function, hoisted: Function) -> Map<Text, Meaning> {
+  var own = Set<Text>(), meanings = Map<Text, Meaning>()
   syntax.each_statement(member.body, statement => own.extend(statement.targets()))
   as_written = Map.of(calls.in_block(member.body), call => (call.site, printer.call_text(call)))
   syntax.each_statement(hoisted.body, statement => {
     if statement.action is :assign([target], [value]) and not own.has(target) {
       meanings[target] = if meanings.has(target) {
-        "the value of a conditional at line {statement.line}"
+        Meaning { words: "the value of a conditional at line {statement.line}" }
       } else if value is :call(call) {
-        as_written[call.site]
+        Meaning { words: as_written[call.site] }
       } else {
-        expr_text(value)
+        Meaning { words: expr_text(value), mentioned: syntax.variables_in(value) }
       }
     }
   })
@@ -64,12 +71,9 @@ fn temporaries_of(member: Function, hoisted: Function) -> Map<Text, Text> {
   meanings
 }
 
-fn choice_lines(
-  call: Call,
-  caller: Str,
-  group: RewrittenGroup,
-  temporaries: Map<Text, Text>,
-) -> List<Text> {
+// Returns the lines, and the variables that they name. Any temporary in a frame's reason is among
+// those that it saves, since it's read after the call.
+fn choice_lines(call: Call, caller: Str, group: RewrittenGroup) -> (List<Text>, List<Text>) {
   decision = group.decisions.get(call.site)
   var lines = List<Text>(), mentioned = List<Text>()
   match (group.merged.treatments[call.site], decision) {
@@ -101,8 +105,24 @@ fn choice_lines(
     else => panic("a call gets a frame exactly when it has an obstacle")
   }
 
-  for name in Set.of(mentioned) {
-    if temporaries.get(name) is some(meaning) { lines.push("Here {name} is {meaning}.") }
+  (lines, mentioned)
+}
+
+// Explains each temporary in `mentioned`, and then any that those lines name in turn, unless the
+// function's earlier lines have explained it.
+fn here_lines(
+  mentioned: [Text],
+  temporaries: Map<Text, Meaning>,
+  edit explained: Set<Text>,
+) -> List<Text> {
+  var due = Set.of(mentioned).keys().filter(name => temporaries.has(name)), lines = List<Text>()
+  explained.extend(due)
+  while due.get(lines.size) is some(name) {
+    meaning = temporaries[name]
+    lines.push("Here {name} is {meaning.words}.")
+    for inner in meaning.mentioned {
+      if temporaries.has(inner) and explained.add(inner) { due.push(inner) }
+    }
   }
 
   lines

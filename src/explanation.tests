@@ -113,6 +113,12 @@ test "a temporary that's only named in another's meaning is explained too" {
     """
 }
 
+test "the programmer's own names aren't taken for temporaries" {
+  source = `fn t2(x) { x } fn f(t1) { [t2(f(t1)) + t2(0) * t1, f(0)] }`
+  expect explained(source).lines().filter(line => line.contains("Here "))
+    == ["    Here t3 is t2(t2) + t2(0) * t1.", "    Here t2 is f(t1)."]
+}
+
 test "a frame's reason names what's in the way" {
   (body, reason) = each(
     ("f(n); 1", "something else is returned after the call."),
