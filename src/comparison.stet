@@ -6,7 +6,8 @@ pub data Run { lines: List<Text>, outcome: Outcome }
 
 pub type Verdict =
   | agree
-  | undecided  // A limit stopped a run before any difference showed.
+  | errors_differ  // Both fail after the same lines, which is all that a rewrite has to keep.
+  | undecided      // A limit stopped a run before any difference showed.
   | lines_differ(index: Int)
   | endings_differ
 
@@ -18,7 +19,7 @@ pub fn record(program: Program, start: Expr, limits: Limits) -> Run {
 
 fn Run.was_cut_short(self) -> Bool { @outcome.ending is :stack_full | :out_of_steps }
 
-// Two runs that fail after the same lines agree, whatever their errors are.
+// Two runs that fail after the same lines did the same, whatever their errors are.
 pub spec fn did_the_same(a: Run, b: Run) -> Bool {
   a.lines == b.lines and match (a.outcome.ending, b.outcome.ending) {
     (:returned(x), :returned(y)) => x.meaning() == y.meaning()
@@ -28,7 +29,14 @@ pub spec fn did_the_same(a: Run, b: Run) -> Bool {
 }
 
 pub fn verdict(a: Run, b: Run) -> Verdict {
-  claim (result is :agree) == did_the_same(a, b)
+  claim (result is :agree | :errors_differ) == did_the_same(a, b)
+
+  // Two different errors are never plain agreement, and their line numbers don't count.
+  claim (result is :errors_differ)
+    == (a.lines == b.lines
+      and a.outcome.ending is :failed(_, one)
+      and b.outcome.ending is :failed(_, other)
+      and one != other)
 
   // Only a limit leaves the question open, and a difference that's reported is a real one.
   claim if result is :undecided { a.was_cut_short() or b.was_cut_short() }
@@ -49,7 +57,7 @@ pub fn verdict(a: Run, b: Run) -> Verdict {
   if a.was_cut_short() or b.was_cut_short() { return :undecided }
   match (a.outcome.ending, b.outcome.ending) {
     (:returned(x), :returned(y)) if x.equals(y) => :agree
-    (:failed(_, _), :failed(_, _)) => :agree
+    (:failed(_, x), :failed(_, y)) => if x == y { :agree } else { :errors_differ }
     else => :endings_differ
   }
 }

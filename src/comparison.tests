@@ -8,7 +8,9 @@ fn run_of(body: Str) -> Run {
 test "the verdict is the same either way round" {
   (a, b, expected) = each(
     ("print 1; [2]", "print 1; 2 :: []", Verdict.agree),
-    ("print 1; 1 / 0", "print 1; head([])", Verdict.agree),
+    ("print 1; 1 / 0", "print 1\n2 / 0", Verdict.agree),
+    ("print 1; 1 / 0", "print 1; head([])", Verdict.errors_differ),
+    ("print 1; 1 / 0", "print 2; head([])", Verdict.lines_differ(0)),
     ("print 1; print 2", "print 1; print 3", Verdict.lines_differ(1)),
     ("print 1, [2, 3]", "print 1, [2, 4]", Verdict.lines_differ(0)),
     ("print 1", "", Verdict.lines_differ(0)),

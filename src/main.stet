@@ -44,7 +44,7 @@ fn main() -> u8 {
   // A script can tell the verdict from the exit code. These numbers are README.md's.
   claim every comparison.verdict(_, _) returned verdict {
     result == match verdict {
-      :agree => 0
+      :agree | :errors_differ => 0
       :undecided => 1
       :lines_differ(_) | :endings_differ => 3
     }
@@ -144,6 +144,8 @@ fn report_verdict(original: Run, rewritten: Run) {
   Console.print("rewritten: {summary(rewritten)}")
   match comparison.verdict(original, rewritten) {
     :agree => Console.print("The two versions agree.")
+    :errors_differ =>
+      Console.print("Both versions fail after the same lines, but with different errors.")
     :undecided => fail Failure {
       exit_code: run_stopped,
       message: "no verdict, since a run was cut short",

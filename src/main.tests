@@ -121,6 +121,35 @@ test "compare exits with 0 if both versions fail after the same lines" with scen
   })
 }
 
+test "compare says so if the two errors differ, line numbers aside" with scenarios {
+  source = """
+    fn total(xs, n) \{
+      if n == 0 \{ 1 / n } else \{ head(xs) + total(tail(xs), n - 1) }
+    }
+    fn main() \{ print 7; total([[1], 2], 2) }
+    """
+
+  with_tool(() => {
+    expect run_command("compare -", input: source) == CommandResult {
+      stdout: """
+        original:  call depth 4, printed 1 line, failed at line 2: '/' needs a divisor that isn't 0
+        rewritten: call depth 2, printed 1 line, failed at line 8: '+' needs integers
+        Both versions fail after the same lines, but with different errors.
+
+        """,
+    }
+
+    expect run_command("compare - 'total([1, 2], 2)'", input: source) == CommandResult {
+      stdout: """
+        original:  call depth 3, printed 0 lines, failed at line 2: '/' needs a divisor that isn't 0
+        rewritten: call depth 1, printed 0 lines, failed at line 5: '/' needs a divisor that isn't 0
+        The two versions agree.
+
+        """,
+    }
+  })
+}
+
 test "the classics give their known answers on a shallow stack" with scenarios {
   with_tool(() => {
     expect run_command("run classics.rec --rewritten --stack 3") == CommandResult {
