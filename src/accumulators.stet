@@ -151,9 +151,15 @@ fn Rewriter.update(self, operation: Operation) -> Statement {
 // What a member returns in place of `value`.
 fn Rewriter.answer(self, value: Expr) -> Expr {
   claim every world: World {
-    if are_ready(@variables, world)
-        and not (@variables.has(:suffix) and value_of(value, world) is some(:integer(_))) {
-      value_of(result, world) == completed(@variables, value_of(value, world), world)
+    if are_ready(@variables, world) {
+      spec r = value_of(value, world)
+      spec expected = if integer_meets_empty_suffix(@variables, r, world) {
+        with_prefix(@variables, with_arithmetic(@variables, r, world), world)
+      } else {
+        completed(@variables, r, world)
+      }
+
+      value_of(result, world) == expected
         and evaluate(result, world).lines == evaluate(value, world).lines
         and (evaluate(result, world).ending is :runs_on)
           == (evaluate(value, world).ending is :runs_on)
@@ -181,7 +187,9 @@ fn Rewriter.answer(self, value: Expr) -> Expr {
 // suffix. One that's written out is short enough to copy anyway.
 fn joined(list: Expr, suffix: Str) -> Expr {
   claim every world: World {
-    if world.get(suffix) is :list(_) and value_of(list, world) is not some(:integer(_)) {
+    if world.get(suffix) == :list([]) and value_of(list, world) is some(:integer(_)) {
+      evaluate(result, world) == evaluate(list, world)
+    } else if world.get(suffix) is :list(_) {
       evaluate(result, world) == evaluate(:apply(:append, [list, :variable(suffix)]), world)
     }
   }
@@ -224,21 +232,39 @@ spec fn are_distinct(variables: Map<Role, Text>) -> Bool {
 
 // What a member has to return in place of r, once the work that waits for it is in accumulators.
 spec fn completed(variables: Map<Role, Text>, r: Thing?, world: World) -> Thing? {
+  var thing = try with_arithmetic(variables, r, world)
+  if variables.get(:suffix) is some(name) {
+    thing = try meaning.binary(:append, thing, world.get(name))
+  }
+
+  with_prefix(variables, thing, world)
+}
+
+spec fn with_arithmetic(variables: Map<Role, Text>, r: Thing?, world: World) -> Thing? {
   var thing = try r
   if variables.get(:product) is some(name) {
     thing = try meaning.binary(:multiply, world.get(name), thing)
   }
 
   if variables.get(:sum) is some(name) { thing = try meaning.binary(:add, world.get(name), thing) }
-  if variables.get(:suffix) is some(name) {
-    thing = try meaning.binary(:append, thing, world.get(name))
-  }
-
-  if variables.get(:prefix) is some(name) {
-    thing = try meaning.binary(:reverse_onto, world.get(name), thing)
-  }
-
   thing
+}
+
+spec fn with_prefix(variables: Map<Role, Text>, r: Thing?, world: World) -> Thing? {
+  name = variables.get(:prefix) else return r
+  meaning.binary(:reverse_onto, world.get(name), try r)
+}
+
+// An empty suffix is never appended, so an integer passes it unchanged, where `++` would fail. On
+// any other suffix, an integer does fail.
+spec fn integer_meets_empty_suffix(
+  variables: Map<Role, Text>,
+  thing: Thing?,
+  world: World,
+) -> Bool {
+  thing is some(:integer(_))
+    and variables.get(:suffix) is some(name)
+    and world.get(name) == :list([])
 }
 
 // Whether each accumulator holds a value of its kind.

@@ -24,11 +24,15 @@ spec fn is_update(variables: Map<Role, Text>, operation: Operation, statement: S
   statement.action is :assign([name], [value])
     and variables.get(role_of(operation)) == some(name)
     and every world: World {
-      if are_ready(variables, world)
-          and operation.is_quiet(world)
-          and not operation.appends_integer(world) {
+      if are_ready(variables, world) and operation.is_quiet(world) {
         evaluate(value, world).lines.is_empty()
-          and value_of(value, world) == updated(variables, operation, world)
+          and value_of(value, world)
+            == if operation is :append(e)
+                and integer_meets_empty_suffix(variables, value_of(e, world), world) {
+                  value_of(e, world)
+                } else {
+                  updated(variables, operation, world)
+                }
       }
     }
 }
