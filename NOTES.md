@@ -10,6 +10,9 @@
 6. The explanation covers every recursive call, and says what was really done with it.
 7. Which line ends my file uses changes no answer.
 8. Every temporary that a function's explanation mentions is explained there.
+9. With `--fit N`, no run ever has more than N calls at once, whichever function I call. Rules 1 to 8
+   hold for a fitted program too.
+10. No run goes deeper than `depth` says.
 
 ## Other rules
 
@@ -39,9 +42,10 @@
 - A call's value may reach its `return` through variables, and out of an `if` or by a `break`. But
   any statement on the way that doesn't carry the value on, even `k = 2`, makes the call save a frame.
 - A variable that a loop assigns has no known kind after it, which can rule out an accumulator.
-- A call to a function outside the caller's group stays a call, even if it's final.
+- A call to a function outside the caller's group stays a call, even if it's final, unless `--fit`
+  puts both in the shared loop.
 - "May still be read" counts both sides of every condition. Passing a variable to a call counts too,
-  unless it goes to a parameter of the same name, in the same group, that can't be read in turn.
+  unless it goes to a parameter of the same name, in the same loop, that can't be read in turn.
   A frame also leaves out a parameter that the loop never changes.
 - A call's explanation has a "Here" line for each temporary that it saves or accumulates. After those
   comes one for each other temporary that its lines mention, the added lines included, in order of
@@ -53,3 +57,32 @@
 - An error in a rewritten run gives a line of the rewritten text.
 - A step is a call or a turn of a loop, so the two versions use different numbers of them. Without
   `--steps` or `--stack`, only memory limits a run.
+
+## Depth, and fitting a stack
+
+- A printed function's depth is 1, plus the greatest depth among the functions that its text calls,
+  whether or not those calls can run. Built-ins don't count.
+- `depth` lists my functions in source order, and then the longest chain, added functions included.
+  That starts at the first of my functions with the greatest depth. Where callees tie, it follows the
+  one that's named first in the caller's printed calls, so f in `f(g(x))`. A variable or a comment
+  with a callee's name doesn't count. With no functions, it prints nothing.
+- `--fit N` takes any N of 2 or more, however large, and implies `--rewritten`. Below, "depth" means
+  the depth without `--fit`.
+- A function whose depth is N or less is printed as without `--fit`, and so is its group's loop.
+- Every deeper function only calls `shared_loop`, with its step and a list of its own arguments. That
+  name gives way to mine. The loop is printed before the first of them, and a group's loop that nothing
+  calls any more isn't printed.
+- In the shared loop, a call stays real exactly when its callee's depth is N - 2 or less. Any other
+  callee's work is done in the loop, even if it's also printed by itself.
+- There, a call within a recursive group keeps its jump, accumulator or frame. Any other call that
+  doesn't stay real is a jump if it's final and its caller's group has no accumulator, and otherwise
+  saves a frame.
+- No function's body is printed more than twice, and a chain of 2,000 functions takes only seconds to
+  fit. The shared loop makes no copies of a `return`, beyond those in a recursive group's own rewrite.
+- The rules above for loops hold for the shared one. A function that enters it with arguments has an
+  extra state, `Entry to NAME`, which unpacks them.
+- `explain --fit N` keeps the sections of the groups that are printed as before, and adds one for the
+  shared loop. That names every function whose work is done there, in source order, and covers each of
+  their calls that's no longer real. "Not recursive, and so not changed" leaves out those that changed.
+- If a call was copied with a `return`, or into several accumulator updates, it's listed once, with an
+  "It saves" line for each copy.
