@@ -4,6 +4,7 @@ import io
 import system
 import ./checker
 import ./comparison { Run }
+import ./depth
 import ./explanation
 import ./machine { Limits, Outcome }
 import ./parser
@@ -14,6 +15,7 @@ import ./translator { Translation }
 type Command =
   | rewrite(file: cli.FileOrDash)  // print the program with loops in place of recursion
   | explain(file: cli.FileOrDash)  // say what's done with each recursive call, and why
+  | depth(file: cli.FileOrDash)  // say how many calls at once each rewritten function may need
   | run(file: cli.FileOrDash, call: Text?, RunOptions)  // evaluate CALL, which is main() by default
   | compare(file: cli.FileOrDash, call: Text?, CompareOptions)  // evaluate it in both versions
 
@@ -64,6 +66,11 @@ fn perform(command: Command) {
     :explain(file) => {
       source = load(file)
       print_lines(explanation.explain(source, translate(source)))
+    }
+    :depth(file) => {
+      source = load(file)
+      translation = translate(source)
+      print_lines(depth.report(source, translation.program, translation.depths))
     }
     :run(file, call, options) => {
       source = load(file)

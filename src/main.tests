@@ -5,13 +5,14 @@ import ./samples
 
 const tour: [u8] = embed "../examples/tour.rec"
 const classics: [u8] = embed "../examples/classics.rec"
+const calculator: [u8] = embed "../examples/calculator.rec"
 const tour_lines = "21 15511210043330985984000000 0\n1\n2\n3\n"
 
 fn with_tool(scene: fn()) {
   scenarios.run(
     main,
     autostart: false,
-    files: [("tour.rec", tour), ("classics.rec", classics)],
+    files: [("tour.rec", tour), ("classics.rec", classics), ("calculator.rec", calculator)],
     scene,
   )
 }
@@ -251,6 +252,36 @@ test "explain says what became of each call" with scenarios {
   })
 }
 
+test "depth lists each function, and then the longest chain" with scenarios {
+  with_tool(() => {
+    expect run_command("depth -") == CommandResult {}
+    expect run_command("depth calculator.rec") == CommandResult {
+      stdout: """
+        second: 1
+        third: 2
+        between: 1
+        is_digit: 2
+        starts_number: 3
+        number: 4
+        scan: 5
+        kind: 1
+        next_is: 2
+        expect: 3
+        sum: 5
+        term: 5
+        atom: 5
+        parse: 6
+        value_of: 3
+        calculate: 7
+        each: 8
+        main: 9
+        Deepest: main > each > calculate > parse > sum > sum_group > expect > next_is > kind
+
+        """,
+    }
+  })
+}
+
 test "a lone CR ends a comment, a statement and a line" with scenarios {
   with_tool(() => {
     expect run_command("run -", input: "# A greeting.\rfn main() \{\r  print 1\r  2\r}\r")
@@ -299,7 +330,13 @@ test "a file's line ends change no answer" (seed: Int) with scenarios {
 
   mixed = with_any_line_ends(lines, edit rng)
   with_tool(() => {
-    for command in ["rewrite -", "explain -", "run - --steps 500", "compare - --steps 500"] {
+    for command in [
+      "rewrite -",
+      "explain -",
+      "depth -",
+      "run - --steps 500",
+      "compare - --steps 500",
+    ] {
       expected = run_command(command, input: lines.join("\n") + "\n")
       expect run_command(command, input: mixed) == expected
     }

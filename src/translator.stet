@@ -3,6 +3,7 @@ import ./accumulators
 import ./acyclic
 import ./calls { Group }
 import ./checker
+import ./depth { Depths }
 import ./hoist
 import ./knowledge { Knowledge }
 import ./loops
@@ -13,7 +14,7 @@ import ./printer
 import ./syntax { Function, Mistake, Program, Site }
 
 // `program` is read back from `text`, so what runs is what the programmer is shown.
-pub data Translation { text: Text, program: Program, groups: List<RewrittenGroup> }
+pub data Translation { text: Text, program: Program, depths: Depths, groups: List<RewrittenGroup> }
 
 // What each pass made of a recursive group.
 pub data RewrittenGroup {
@@ -47,11 +48,12 @@ pub fn translate(source: Program) -> Translation {
   functions = source.functions.flat_map(function => replacements.get(function.name) else [function])
   text = printer.program_text(Program { functions })
   program = read_back(text)
-  if not acyclic.calls_only_downward(program, callees_first(program)) {
-    panic("the rewritten program still recurses")
+  depths = depth.of_functions(program)
+  if not acyclic.calls_only_downward(program, depths) {
+    panic("the rewritten program recurses, or is deeper than it seems")
   }
 
-  Translation { text, program, groups }
+  Translation { text, program, depths, groups }
 }
 
 fn rewritten_groups(source: Program) -> List<RewrittenGroup> {
@@ -68,15 +70,6 @@ fn rewritten_groups(source: Program) -> List<RewrittenGroup> {
   }
 
   groups
-}
-
-fn callees_first(program: Program) -> acyclic.Ranks {
-  var ranks = acyclic.Ranks()
-  for rank, group in calls.groups(program) {
-    for member in group.members { ranks[member.name] = rank }
-  }
-
-  ranks
 }
 
 fn read_back(text: Str) -> Program {
