@@ -30,7 +30,11 @@ type Rewriter {
 }
   claim are_distinct(@variables)
 
-pub fn introduced(members: [Function], decisions: Map<Site, Decision>) -> Accumulated {
+pub fn introduced(
+  members: [Function],
+  decisions: Map<Site, Decision>,
+  reserved: names.Reserved? = none,
+) -> Accumulated {
   var used = Set<Role>()
   for _, decision in decisions {
     if decision is :accumulate(plan) {
@@ -38,7 +42,7 @@ pub fn introduced(members: [Function], decisions: Map<Site, Decision>) -> Accumu
     }
   }
 
-  var free = names.avoiding_variables_of(members)
+  var free = names.avoiding_variables_of(members, reserved)
   var variables = Map<Role, Text>()
   var starts = Map<Text, Expr>()
   for role in Role.all {

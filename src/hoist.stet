@@ -1,36 +1,51 @@
 // The first pass over a group. It lifts each recursive call out of its expression, so that it's
 // either `x = f(…)` or `return f(…)`, with no recursive call among its arguments. Everything is
 // still evaluated in the same order, and every path through a function ends with a `return`.
+// For the shared loop, it lifts the other calls that won't stay real in the same way.
 part proofs/hoist_expressions, proofs/hoist_statements
 
 import ./calls { Group }
 import ./meaning { Outcome, World, evaluate, evaluate_all }
-import ./names { Names }
+import ./names { Names, Reserved }
 import ./running { Run, Scope, agree, are_alike, execute, execute_all, is_in, stays_in }
 import ./syntax { Action, Call, Expr, Function, Operator, Statement }
 
-type Hoister { members: Set<Text>, names: Names, line: Int = 0 }
+type Hoister { callees: Set<Text>, copies_returns: Bool, names: Names, line: Int = 0 }
   claim every method { grows(old @names.taken, @names.taken) }
 
-pub fn hoisted(group: Group) -> List<Function> {
+pub fn hoisted(group: Group, reserved: Reserved? = none) -> List<Function> {
   claim result.size == group.members.size
   claim every at, member in group.members {
     if running.is_checked(member) { does_the_same(result[at], member) }
   }
 
+  with_calls_lifted(group.members, Set.of(group.names()), copies_returns: true, reserved)
+}
+
+// Lifts the calls of `callees`, which needn't be members.
+pub fn with_calls_lifted(
+  members: [Function],
+  take callees: Set<Text>,
+  copies_returns: Bool,
+  reserved: Reserved?,
+) -> List<Function> {
+  claim result.size == members.size
+  claim every at, member in members {
+    if running.is_checked(member) { does_the_same(result[at], member) }
+  }
+
   var hoister = Hoister {
-    members: Set.of(group.names()),
-    names: names.avoiding_variables_of(group.members),
+    callees,
+    copies_returns,
+    names: names.avoiding_variables_of(members, reserved),
   }
 
   spec scope = hoister.names.taken
   var functions = List<Function>()
-  for at, member in group.members {
+  for at, member in members {
     invariant grows(scope, hoister.names.taken) and functions.size == at
     invariant every done in 0..at {
-      if running.is_checked(group.members[done]) {
-        does_the_same(functions[done], group.members[done])
-      }
+      if running.is_checked(members[done]) { does_the_same(functions[done], members[done]) }
     }
 
     functions.push(hoister.function(member))
@@ -58,8 +73,8 @@ fn Hoister.function(edit self, member: Function) -> Function {
   Function { ..member, body }
 }
 
-fn Hoister.recurses(self, expr: Expr) -> Bool {
-  calls.has_callee(expr, callee => @members.has(callee))
+fn Hoister.must_lift(self, expr: Expr) -> Bool {
+  calls.has_callee(expr, callee => @callees.has(callee))
 }
 
 fn Hoister.block(edit self, block: [Statement]) -> List<Statement> {
@@ -92,7 +107,7 @@ fn Hoister.statement(edit self, statement: Statement, edit out: List<Statement>)
       proof assignment_is_added(old @names.taken, old out, statement, out)
       return
     }
-    :evaluate(value) if @recurses(value) => {
+    :evaluate(value) if @must_lift(value) => {
       @assign(syntax.discard, value, edit out)
       proof assignment_is_added(old @names.taken, old out, statement, out)
       return
@@ -108,7 +123,7 @@ fn Hoister.statement(edit self, statement: Statement, edit out: List<Statement>)
     :unpack(targets, value) => :unpack(targets, @expr(value, edit out))
     :print(values) => :print(@operands(values, edit out))
     :branch(condition, yes, no) => :branch(@expr(condition, edit out), @block(yes), @block(no))
-    :repeat(some(condition), body) if @recurses(condition) => {
+    :repeat(some(condition), body) if @must_lift(condition) => {
       test = Statement {
         line,
         action: :branch(:apply(:invert, [condition]), [Statement { line, action: :leave }], []),
@@ -129,21 +144,21 @@ fn Hoister.statement(edit self, statement: Statement, edit out: List<Statement>)
   out.push(Statement { line, action })
 }
 
-// Ends each path that reaches the end of `out` with a return. It moves the return into the branches
-// of an `if` that recurses, so that they needn't meet again in a state of their own.
+// Ends each path that reaches the end of `out` with a return. It may copy the return into the
+// branches of an `if` with lifted calls, so that they needn't meet again in a state of their own.
 fn Hoister.add_return(self, edit out: List<Statement>, value: Expr, line: Int) {
   claim returns_after(old out, value, out) by { return_is_added(old out, value, out) }
 
   if not syntax.falls_through(out) { return }
-  recurses = calls.in_block(out.last_items(1)).any(call => @members.has(call.callee))
-  if recurses {
+  has_lifted = calls.in_block(out.last_items(1)).any(call => @callees.has(call.callee))
+  if has_lifted {
     edit action = out[out.size - 1].action
     if action is :assign([target], [call]) and value is :variable(name) and name == target {
       action = :finish(copy call)
       return
     }
 
-    if edit action is :branch(_, yes, no) {
+    if @copies_returns and edit action is :branch(_, yes, no) {
       @add_return(edit yes, value, line)
       @add_return(edit no, value, line)
       return
@@ -161,21 +176,21 @@ fn Hoister.assign(edit self, target: Str, value: Expr, edit out: List<Statement>
   out.push(Statement { line: @line, action: :assign([target], [assigned]) })
 }
 
-// Adds the recursive calls to `out`, and returns what's left to evaluate after them.
+// Adds the lifted calls to `out`, and returns what's left to evaluate after them.
 fn Hoister.expr(edit self, expr: Expr, edit out: List<Statement>) -> Expr {
   claim if fits(old @names.taken, expr) {
     lifts(old @names.taken, old out, expr, out, result) and stays_in(@names.taken, result)
   }
 
-  if not @recurses(expr) { return expr }
+  if not @must_lift(expr) { return expr }
   match expr {
     :number(_) | :variable(_) => expr
     :call(call) => {
       made = @call(call, edit out)
-      if @members.has(call.callee) { @kept(made, edit out) } else { made }
+      if @callees.has(call.callee) { @kept(made, edit out) } else { made }
     }
     :apply(operator, operands) if operator is :choose | :either | :both => {
-      if operands[1..].any(operand => @recurses(operand)) {
+      if operands[1..].any(operand => @must_lift(operand)) {
         return @conditional(operator, operands, edit out)
       }
 
@@ -200,16 +215,16 @@ fn Hoister.call(edit self, call: Call, edit out: List<Statement>) -> Expr {
   :call(Call { callee: call.callee, arguments, site: call.site })
 }
 
-// An operand that comes before a recursive call has to be evaluated before it too.
+// An operand that comes before a lifted call has to be evaluated before it too.
 fn Hoister.operands(edit self, operands: [Expr], edit out: List<Statement>) -> List<Expr> {
   claim if every operand in operands { fits(old @names.taken, operand) } {
     lifts_all(old @names.taken, old out, operands, out, result)
       and every operand in result { stays_in(@names.taken, operand) }
   }
 
-  last_recursive = operands.find_last_where(operand => @recurses(operand)) else return copy operands
+  last_lifted = operands.find_last_where(operand => @must_lift(operand)) else return copy operands
   var left = List<Expr>()
-  for index, operand in operands[..last_recursive] {
+  for index, operand in operands[..last_lifted] {
     invariant grows(old @names.taken, @names.taken)
     invariant if every each in operands { fits(old @names.taken, each) } {
       lifts_all(old @names.taken, old out, operands[..index], out, left)
@@ -220,13 +235,13 @@ fn Hoister.operands(edit self, operands: [Expr], edit out: List<Statement>) -> L
     prove operands[..index + 1] == operands[..index] + [operand]
   }
 
-  left.push(@expr(operands[last_recursive], edit out))
-  others = operands[last_recursive + 1..]
-  prove operands == operands[..last_recursive] + [operands[last_recursive]] + others
+  left.push(@expr(operands[last_lifted], edit out))
+  others = operands[last_lifted + 1..]
+  prove operands == operands[..last_lifted] + [operands[last_lifted]] + others
   proof others_wait(
     old @names.taken,
     old out,
-    operands[..last_recursive] + [operands[last_recursive]],
+    operands[..last_lifted] + [operands[last_lifted]],
     out,
     left,
     others,
@@ -254,7 +269,7 @@ fn Hoister.kept(edit self, take value: Expr, edit out: List<Statement>) -> Expr 
   :variable(name)
 }
 
-// Turns an operator that may skip a recursive call into an `if`.
+// Turns an operator that may skip a lifted call into an `if`.
 fn Hoister.conditional(
   edit self,
   operator: Operator,

@@ -41,3 +41,11 @@ test "hoisting changes nothing that a run can show" (seed: Int) {
   expect samples.observe(checker.read_program(printer.program_text(Program { functions })))
     == expected
 }
+
+test "the calls of other functions can be lifted, with no copy of the return" {
+  program = checker.read_program(`fn f(x) { [real(x), x and g(x)] } fn g(x) {} fn real(x) {}`)
+  reserved = Frozen.of(Set<Text>.of(["t1"]))
+  functions = with_calls_lifted(program.functions[..1], Set<Text>.of(["g"]), false, reserved)
+  expect printer.program_text(Program { functions }).words().list().join(" ")
+    == `fn f(x) { t2 = real(x) t3 = x if t3 { t3 = g(x) } return [t2, t3] }`
+}

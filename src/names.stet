@@ -2,11 +2,15 @@
 import ./running
 import ./syntax { Function, Statement }
 
-pub type Names { pub readonly taken: Set<Text>, temporaries: Int = 0 }
+// The programmer's names in other functions, which will be in the same loop. Each group there has
+// its own Names, and they all share this set.
+pub type Reserved = Frozen<Set<Text>>
+
+pub type Names { pub readonly taken: Set<Text>, reserved: Reserved? = none, temporaries: Int = 0 }
 
 pub fn avoiding(taken: [Text]) -> Names { Names { taken: Set.of(taken) } }
 
-pub fn avoiding_variables_of(functions: [Function]) -> Names {
+pub fn avoiding_variables_of(functions: [Function], reserved: Reserved? = none) -> Names {
   claim every function in functions {
     every name: Text {
       if running.has_variable(function, name) { result.taken.has(name) }
@@ -19,7 +23,7 @@ pub fn avoiding_variables_of(functions: [Function]) -> Names {
     add_targets(function.body, edit taken)
   }
 
-  Names { taken }
+  Names { taken, reserved }
 }
 
 fn add_targets(block: [Statement], edit taken: Set<Text>) {
@@ -41,6 +45,8 @@ fn add_targets(block: [Statement], edit taken: Set<Text>) {
   }
 }
 
+fn Names.is_reserved(self, name: Str) -> Bool { @reserved is some(others) and others.has(name) }
+
 // Returns `wanted`, with a number after it if it's taken.
 pub fn Names.fresh(edit self, wanted: Str) -> Text {
   claim not (old @taken).has(result)
@@ -49,7 +55,7 @@ pub fn Names.fresh(edit self, wanted: Str) -> Text {
   }
 
   var name: Text = wanted, number = 1
-  while not @taken.add(name) {
+  while @is_reserved(name) or not @taken.add(name) {
     number += 1
     name = "{wanted}{number}"
   }
@@ -66,7 +72,7 @@ pub fn Names.temporary(edit self) -> Text {
   loop {
     @temporaries += 1
     name = "t{@temporaries}"
-    if @taken.add(name) { return name }
+    if not @is_reserved(name) and @taken.add(name) { return name }
   }
 }
 
@@ -74,4 +80,9 @@ test "a name is never given twice" {
   var names = avoiding(["sum", "t2"])
   expect [names.fresh("sum"), names.fresh("sum"), names.fresh("step")] == ["sum2", "sum3", "step"]
   expect [names.temporary(), names.temporary()] == ["t1", "t3"]
+}
+
+test "a reserved name is never given" {
+  var names = avoiding_variables_of([], Frozen.of(Set<Text>.of(["sum", "t1"])))
+  expect [names.fresh("sum"), names.temporary()] == ["sum2", "t2"]
 }
