@@ -41,6 +41,38 @@ type Merger {
 // `starts` has the parameters that were added for accumulators, which the loop sets up for itself.
 pub fn merged(members: [Function], starts: Map<Text, Expr>, edit function_names: Names) -> Merged {
   var variables = names.avoiding_variables_of(members)
+  var merger = with_states(members, starts, edit variables)
+  functions = merger.functions(starts, edit function_names)
+  Merged { functions, treatments: merger.treatments }
+}
+
+// Like `merged`, but only the members in `entered` are printed. Each passes the loop a list of just
+// its own arguments, which an extra state unpacks.
+pub fn shared(
+  name: Str,
+  members: [Function],
+  starts: Map<Text, Expr>,
+  entered: Set<Text>,
+) -> Merged {
+  var variables = names.avoiding_variables_of(members)
+  var merger = with_states(members, starts, edit variables)
+  list = variables.fresh("arguments")
+  var entrances = List<Function>()
+  for member in merger.members.filter(member => entered.has(member.name)) {
+    arguments = Expr.apply(:list, member.parameters.map(parameter => Expr.variable(parameter)))
+    entrances.push(calling(member, name, [integer(merger.entry_state(member, list)), arguments]))
+  }
+
+  parameters = [merger.step, list]
+  body = merger.body(starts, parameters)
+  Merged {
+    functions: [Function { name, parameters, body }] + entrances,
+    treatments: merger.treatments,
+  }
+}
+
+// Splits the members into states, and leaves them only the parameters that the programmer wrote.
+fn with_states(members: [Function], starts: Map<Text, Expr>, edit variables: Names) -> Merger {
   var merger = Merger {
     members,
     entries: syntax.Program { functions: members }.positions(),
@@ -60,8 +92,8 @@ pub fn merged(members: [Function], starts: Map<Text, Expr>, edit function_names:
     merger.states[entry].body = body
   }
 
-  functions = merger.functions(starts, edit function_names)
-  Merged { functions, treatments: merger.treatments }
+  for edit member in merger.members { member.parameters.retain(name => not starts.has(name)) }
+  merger
 }
 
 // A frame holds a variable only if it may still be read, and the loop may have overwritten it.
@@ -230,12 +262,45 @@ fn Merger.call_with_frame(
   resume
 }
 
+// Returns the state for a call from outside, whose arguments are in the variable `list`.
+fn Merger.entry_state(edit self, member: Function, list: Str) -> Int {
+  start = @entries[member.name]
+  if member.parameters.is_empty() { return start }
+  entry = @new_state("Entry to {member.name}.")
+  unpack = Statement { action: :unpack(member.parameters, :variable(list)) }
+  @states[entry].body = [unpack] + @go(start, entry)
+  entry
+}
+
 fn Merger.functions(
   edit self,
   starts: Map<Text, Expr>,
   edit function_names: Names,
 ) -> List<Function> {
-  for edit member in @members { member.parameters.retain(name => not starts.has(name)) }
+  parameters = Set.of(@members.flat_map(member => member.parameters)).keys()
+  body = @body(starts, parameters)
+  if @members is [only] { return [Function { ..only, body }] }
+
+  name = function_names.fresh("{@members[0].name}_group")
+  [Function { name, parameters: [@step] + parameters, body }] + @members.map(member => {
+    calling(
+      member,
+      name,
+      [integer(@entries[member.name])] + parameters.map(parameter => {
+        if member.parameters.has(parameter) { Expr.variable(parameter) } else { integer(0) }
+      }),
+    )
+  })
+}
+
+// The member, with nothing left to do but call the function that has its loop.
+fn calling(member: Function, callee: Str, take arguments: List<Expr>) -> Function {
+  call = Call { callee, arguments, site: Site { line: 0, column: 0 } }
+  Function { ..member, body: [Statement { action: :finish(:call(call)) }] }
+}
+
+// The loop, and what sets it up.
+fn Merger.body(edit self, starts: Map<Text, Expr>, parameters: [Text]) -> List<Statement> {
   var setup = starts.map((name, value) => assignment(name, value))
   if @members.size == 1 and @states.size > 1 { setup.push(assignment(@step, integer(0))) }
   if @has_frames {
@@ -244,21 +309,9 @@ fn Merger.functions(
     setup.push(assignment(@stack, :apply(:list, [:apply(:list, [integer(done)])])))
   }
 
-  shared = Set.of(@members.flat_map(member => member.parameters)).keys()
-  body = @placeholders(shared + starts.keys() + [@step, @stack])
+  @placeholders(parameters + starts.keys() + [@step, @stack])
     + setup
     + [Statement { action: :repeat(none, @dispatch()) }]
-  if @members is [only] { return [Function { ..only, body }] }
-
-  name = function_names.fresh("{@members[0].name}_group")
-  [Function { name, parameters: [@step] + shared, body }] + @members.map(member => {
-    arguments = [integer(@entries[member.name])] + shared.map(parameter => {
-      if member.parameters.has(parameter) { Expr.variable(parameter) } else { integer(0) }
-    })
-
-    call = Call { callee: name, arguments, site: Site { line: 0, column: 0 } }
-    Function { ..member, body: [Statement { action: :finish(:call(call)) }] }
-  })
 }
 
 fn Merger.dispatch(self) -> List<Statement> {

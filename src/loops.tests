@@ -84,3 +84,43 @@ test "each state of a large loop keeps its number and its comment" {
   expect text.count("# ") == size
   for at in 0..size { expect text.contains("# Start of f{at}. if step == {at} \{") }
 }
+
+test "a function passes the shared loop only its own arguments" {
+  members = checker.read_program(`fn a(x, y) { b(y) } fn b(z) { z } fn c() { a(1, 2) }`).functions
+  functions = shared("all", members, Map(), Set<Text>.of(["a", "c"])).functions
+  expect printer.program_text(syntax.Program { functions }) == """
+    fn all(step, arguments) \{
+      y, z = 0, 0
+      loop \{
+        # Start of a.
+        if step == 0 \{
+          z = y
+          step = 1
+        }
+        # Start of b.
+        if step == 1 \{
+          return z
+        }
+        # Start of c.
+        if step == 2 \{
+          x, y = 1, 2
+          step = 0
+        }
+        # Entry to a.
+        if step == 3 \{
+          [x, y] = arguments
+          step = 0
+        }
+      }
+    }
+
+    fn a(x, y) \{
+      return all(3, [x, y])
+    }
+
+    fn c() \{
+      return all(2, [])
+    }
+
+    """
+}
