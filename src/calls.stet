@@ -33,6 +33,10 @@ pub fn in_block(block: [Statement]) -> List<Call> {
   found
 }
 
+pub fn callees_of(functions: [Function]) -> List<Text> {
+  functions.flat_map(function => in_block(function.body).map(call => call.callee))
+}
+
 // Assigns the arguments to the callee's parameters, apart from those that hold them already.
 pub fn passing(call: Call, parameters: [Text]) -> Statement {
   var targets = List<Text>(), values = List<Expr>()

@@ -142,6 +142,7 @@ fn reason(obstacle: Obstacle) -> Text {
     :may_not_be_list(operand) =>
       "an accumulator would need {expr_text(operand)} to be a list, and it may not be"
     :doubtful_return(line, kind) => "an accumulator would need {kind.noun} from every return, and the one at line {line} may give something else"
+    :no_room => "a real call wouldn't fit"
   }
 }
 

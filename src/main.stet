@@ -127,7 +127,7 @@ fn run(program: Program, start: Expr, limits: Limits) {
 fn compare(source: Program, start: Expr, limits: Limits) {
   // It succeeds only if a run of the source and a run of its translation did the same.
   claim if succeeds {
-    any translator.translate(given) returned translation {
+    any translator.translate(given, _) returned translation {
       any comparison.record(first, first_start, _) returned original {
         any comparison.record(second, second_start, _) returned rewritten {
           given == source

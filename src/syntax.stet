@@ -48,8 +48,9 @@ pub type Expr = number(Number) | variable(Text) | apply(Operator, List<Expr>) | 
 
 pub fn integer(n: Int) -> Expr { :number(:small(n)) }
 
-// Where a call stands in the source. It identifies the call through all the passes.
-pub data Site { line: Int, column: Int }
+// Where a call stands in the source. It identifies the call through all the passes. Where they
+// copy a call that the shared loop then has to tell apart, it numbers the copies.
+pub data Site { line: Int, column: Int, copy_number: Int = 0 }
 
 pub data Call { callee: Text, arguments: List<Expr>, site: Site }
 

@@ -4,17 +4,25 @@ import ./acyclic
 import ./calls { Group }
 import ./checker
 import ./depth { Depths }
+import ./fitting { SharedLoop }
 import ./hoist
 import ./knowledge { Knowledge }
 import ./loops
-import ./names
+import ./names { Names }
 import ./parser
 import ./pending
 import ./printer
 import ./syntax { Function, Mistake, Program, Site }
 
-// `program` is read back from `text`, so what runs is what the programmer is shown.
-pub data Translation { text: Text, program: Program, depths: Depths, groups: List<RewrittenGroup> }
+// `program` is read back from `text`, so what runs is what the programmer is shown. `groups` has
+// those whose own loops are printed.
+pub data Translation {
+  text: Text,
+  program: Program,
+  depths: Depths,
+  groups: List<RewrittenGroup>,
+  shared: SharedLoop?,
+}
 
 // What each pass made of a recursive group.
 pub data RewrittenGroup {
@@ -28,8 +36,9 @@ pub data RewrittenGroup {
 // The loops add a few levels, which takes code that was just shallow enough over the limit.
 pub type TooDeepOnceRewritten {}
 
-// The source has to have been checked.
-pub fn translate(source: Program) -> Translation {
+// The source has to have been checked. `fit` is the greatest depth that a function may have, and at
+// least 2.
+pub fn translate(source: Program, fit: Int? = none) -> Translation {
   // The program that's run is the one that the text spells.
   claim if succeeds { checker.read_program(result.text) == result.program }
 
@@ -38,27 +47,31 @@ pub fn translate(source: Program) -> Translation {
     every chain: List<Text> { not acyclic.is_cycle(result.program, chain) }
   }
 
-  groups = rewritten_groups(source)
-  var replacements = Map<Text, List<Function>>()
-  for group in groups {
-    for name in group.source.names() { replacements[name] = [] }
-    replacements[group.source.members[0].name] = group.merged.functions
+  var function_names = names.avoiding(source.functions.map(function => function.name))
+  var known = Knowledge(), shared: SharedLoop? = none
+  var groups = rewritten_groups(source, edit known, edit function_names)
+  if fit is some(limit) {
+    plain_depths = depth.of_functions(assembled(source, groups, none))
+    shared = fitting.shared_loop(source, plain_depths, limit, edit known, edit function_names)
+    groups.retain(group => plain_depths[group.source.members[0].name] <= limit)
   }
 
-  functions = source.functions.flat_map(function => replacements.get(function.name) else [function])
-  text = printer.program_text(Program { functions })
+  text = printer.program_text(assembled(source, groups, shared))
   program = read_back(text)
   depths = depth.of_functions(program)
   if not acyclic.calls_only_downward(program, depths) {
     panic("the rewritten program recurses, or is deeper than it seems")
   }
 
-  Translation { text, program, depths, groups }
+  Translation { text, program, depths, groups, shared }
 }
 
-fn rewritten_groups(source: Program) -> List<RewrittenGroup> {
-  var function_names = names.avoiding(source.functions.map(function => function.name))
-  var known = Knowledge(), groups = List<RewrittenGroup>()
+fn rewritten_groups(
+  source: Program,
+  edit known: Knowledge,
+  edit function_names: Names,
+) -> List<RewrittenGroup> {
+  var groups = List<RewrittenGroup>()
   for group in calls.groups(source) {
     hoisted = hoist.hoisted(group)
     known.add(hoisted, group.is_recursive)
@@ -70,6 +83,26 @@ fn rewritten_groups(source: Program) -> List<RewrittenGroup> {
   }
 
   groups
+}
+
+// Each loop stands before the first function that enters it.
+fn assembled(source: Program, groups: [RewrittenGroup], shared: SharedLoop?) -> Program {
+  var replacements = Map<Text, List<Function>>()
+  for group in groups {
+    for name in group.source.names() { replacements[name] = [] }
+    replacements[group.source.members[0].name] = group.merged.functions
+  }
+
+  if shared is some(fitted) {
+    printed = fitted.work.merged.functions
+    for function in printed[1..] { replacements[function.name] = [function] }
+    replacements[printed[1].name].insert(0, printed[0])
+  }
+
+  Program {
+    functions: source.functions.flat_map(function => replacements.get(function.name)
+      else [function]),
+  }
 }
 
 fn read_back(text: Str) -> Program {
