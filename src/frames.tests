@@ -2,6 +2,7 @@
 // This knows only how a rewritten loop looks, and shares nothing with the analysis that fills
 // frames.
 import ./checker
+import ./layers
 import ./mazes
 import ./parser
 import ./printer
@@ -119,9 +120,9 @@ fn mentions(expr: Expr, name: Str) -> Bool {
 
 // Each frame in the printed rewrite, as in "n sum". A variable that's never read has a "?" after
 // it.
-fn frames_in(source: Str) -> List<Text> {
-  translation = translator.translate(checker.read_program(source))
-  loop_names = translation.groups.map(group => group.merged.functions[0].name)
+fn frames_in(source: Str, fit: Int? = none) -> List<Text> {
+  translation = translator.translate(checker.read_program(source), fit)
+  loop_names = translation.groups.map(group => group.merged.functions[0].name) + ["shared_loop"]
   parser.parse(translation.text).functions
     .filter(function => loop_names.has(function.name))
     .flat_map(function => frames_of(function))
@@ -180,6 +181,19 @@ test "the printed program may read each variable that a frame holds" (seed: Int)
 test "a large group's frames hold only what the printed program may read" (seed: Int) {
   source = mazes.program(seed, max_functions: 20)
   expect (source, frames_in(source).filter(frame => frame.contains("?"))) == (source, [])
+}
+
+test "the shared loop's frames hold only what it may read" (seed: Int) {
+  source = layers.program(seed)
+  for fit in 2..=4 {
+    expect (source, frames_in(source, fit).filter(frame => frame.contains("?"))) == (source, [])
+  }
+}
+
+test "the shared loop saves a parameter only if one of its functions changes it" {
+  callers = `fn a(k, n, dead) { print b(k, 1), k, n } fn b(k, dead) { c(k, 2) }`
+  expect frames_in("{callers} fn c(k, m) \{ m }", 2) == [""]
+  expect frames_in("{callers} fn c(k, n) \{ n }", 2) == ["n"]
 }
 
 test "the random programs save many frames for that search to follow" {
