@@ -7,7 +7,7 @@ import ./syntax { Call, Expr, Function, Program, Statement }
 pub data Group { members: List<Function>, is_recursive: Bool }
 
 // The calls in an expression, in the order in which they'd be made.
-fn in_expr(expr: Expr) -> List<Call> {
+pub fn in_expr(expr: Expr) -> List<Call> {
   match expr {
     :number(_) | :variable(_) => []
     :apply(_, operands) => operands.flat_map(operand => in_expr(operand))

@@ -5,6 +5,7 @@
 import ./accumulators { Accumulated }
 import ./calls { Group }
 import ./depth { Depths }
+import ./early
 import ./hoist
 import ./knowledge { Knowledge }
 import ./loops
@@ -87,8 +88,9 @@ fn Fitter.add(edit self, group: Group, edit known: Knowledge) {
 
 // The decisions are those of the group's own loop, since they don't depend on the added names.
 fn Fitter.with_accumulators(edit self, group: Group, edit known: Knowledge) -> List<Function> {
-  hoisted = hoist.hoisted(group, @reserved)
-  decisions = pending.decisions(hoisted, edit known)
+  var hoisted = hoist.hoisted(group, @reserved)
+  var decisions = pending.decisions(hoisted, edit known)
+  early.evaluate_calls_first(edit hoisted, edit decisions, @in_loop, @reserved)
   accumulated = accumulators.introduced(hoisted, decisions, @reserved)
   for site, decision in decisions { @decisions[site] = decision }
   for name, start in accumulated.starts { @starts[name] = start }

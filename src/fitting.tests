@@ -198,3 +198,13 @@ test "the shared loop finds each state in a few tests" {
     else panic("it returns")
   expect work.longest_search <= if states <= 8 { states } else { (states - 1).bit_width() + 1 }
 }
+
+test "a suffix doesn't double the frame of a call that's joined to it" {
+  body = each(
+    "if n \{ f(n - 1) ++ [n] } else \{ g(n) :: [] }",
+    "if n \{ f(n - 1) ++ (g(n) :: []) } else \{ [] }",
+  )
+
+  text = loop_for(body)
+  expect text.contains("if suffix") and text.count("# Back from ") == 1
+}

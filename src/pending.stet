@@ -361,6 +361,18 @@ pub fn Operation.operand(self) -> Expr? {
   }
 }
 
+pub fn Operation.with_operand(self, take operand: Expr) -> Operation {
+  match self {
+    :add(_) => :add(operand)
+    :subtract(_) => :subtract(operand)
+    :multiply(_) => :multiply(operand)
+    :cons(_) => :cons(operand)
+    :prepend(_) => :prepend(operand)
+    :append(_) => :append(operand)
+    :negate => :negate
+  }
+}
+
 fn Operation.kind(self) -> Kind {
   if self is :cons(_) | :prepend(_) | :append(_) { :list } else { :integer }
 }
