@@ -1,8 +1,9 @@
-// Says what was done with each recursive call, and why, from what the passes recorded.
+// Says what was done with each call that's no longer real, and why, from what the passes recorded.
 import ./calls
+import ./fitting { SharedLoop }
 import ./pending { Obstacle, Plan }
 import ./printer { expr_text }
-import ./syntax { Call, Function, Program }
+import ./syntax { Call, Function, Program, Site }
 import ./translator { RewrittenGroup, Translation }
 
 // What a temporary stands for, in words that can follow "t1 is", and the variables that those name.
@@ -12,8 +13,13 @@ pub fn explain(source: Program, translation: Translation) -> Text {
   var sections = translation.groups
     .sorted_by(group => group.source.members[0].line)
     .map(group => group_text(group))
-  recursive = Set.of(translation.groups.flat_map(group => group.source.names()))
-  plain = source.functions.map(function => function.name).filter(name => not recursive.has(name))
+  var changed = Set.of(translation.groups.flat_map(group => group.source.names()))
+  if translation.shared is some(shared) {
+    sections.push(shared_text(shared))
+    changed.add_all(shared.too_deep)
+  }
+
+  plain = source.functions.map(function => function.name).filter(name => not changed.has(name))
   if not plain.is_empty() {
     sections.push("Not recursive, and so not changed: {listed(plain)}.\n")
   }
@@ -28,13 +34,23 @@ fn listed(words: [Text]) -> Text {
 
 fn group_text(group: RewrittenGroup) -> Text {
   names = group.source.names()
-  var out = if names is [only] {
+  heading = if names is [only] {
     "{only} calls itself.\n"
   } else {
     "{listed(names)} call one another, and now share the loop in {group.merged.functions[0].name}.\n"
   }
 
-  members = Set.of(names)
+  heading + calls_text(group)
+}
+
+fn shared_text(shared: SharedLoop) -> Text {
+  (names, loop_name) = (listed(shared.work.source.names()), shared.work.merged.functions[0].name)
+  "To fit in {shared.limit} calls, {names} share the loop in {loop_name}.\n{calls_text(shared.work)}"
+}
+
+fn calls_text(group: RewrittenGroup) -> Text {
+  members = Set.of(group.source.names())
+  var out = ""
   for index, member in group.source.members {
     temporaries = temporaries_of(member, group.hoisted[index])
     var explained = Set<Text>()
@@ -51,9 +67,9 @@ fn group_text(group: RewrittenGroup) -> Text {
   out
 }
 
-// The variables that hoisting added.
+// The variables that hoisting added. In the shared loop, accumulators are parameters by then.
 fn temporaries_of(member: Function, hoisted: Function) -> Map<Text, Meaning> {
-  var own = Set<Text>(), meanings = Map<Text, Meaning>()
+  var own = Set.of(hoisted.parameters), meanings = Map<Text, Meaning>()
   syntax.each_statement(member.body, statement => own.extend(statement.targets()))
   as_written = Map.of(calls.in_block(member.body), call => (call.site, printer.call_text(call)))
   syntax.each_statement(hoisted.body, statement => {
@@ -61,7 +77,7 @@ fn temporaries_of(member: Function, hoisted: Function) -> Map<Text, Meaning> {
       meanings[target] = if meanings.has(target) {
         Meaning { words: "the value of a conditional at line {statement.line}" }
       } else if value is :call(call) {
-        Meaning { words: as_written[call.site] }
+        Meaning { words: as_written[Site { ..call.site, copy_number: 0 }] }
       } else {
         Meaning { words: expr_text(value), mentioned: syntax.variables_in(value) }
       }
@@ -96,11 +112,17 @@ fn choice_lines(call: Call, caller: Str, group: RewrittenGroup) -> (List<Text>, 
         .flat_map(update => update.expressions())
         .flat_map(value => syntax.variables_in(value))
     }
-    (:frame(resume, saved), some(:keep_frame(obstacle))) => {
+    (:frame(_, _), some(:keep_frame(obstacle))) => {
       lines.push("Frame: {reason(obstacle)}.")
-      held = if saved.is_empty() { "no variables" } else { listed(saved) }
-      lines.push("It saves {held}, and resumes at step {resume}.")
-      mentioned = saved
+
+      // Each copy of the call has a frame of its own.
+      var site = call.site
+      while group.merged.treatments.get(site) is some(:frame(resume, saved)) {
+        held = if saved.is_empty() { "no variables" } else { listed(saved) }
+        lines.push("It saves {held}, and resumes at step {resume}.")
+        mentioned.append(saved)
+        site.copy_number += 1
+      }
     }
     else => panic("a call gets a frame exactly when it has an obstacle")
   }

@@ -1,9 +1,10 @@
 import ./checker
+import ./layers
 import ./samples
 
-fn explained(text: Str) -> Text {
+fn explained(text: Str, fit: Int? = none) -> Text {
   source = checker.read_program(text)
-  explain(source, translator.translate(source))
+  explain(source, translator.translate(source, fit))
 }
 
 test "each call gets its choice and the reason" {
@@ -188,7 +189,10 @@ test "the explanation covers every call, and its frames are those in the printed
 
   expect ["Jump: ", "Accumulator: ", "Frame: "].sum(choice => explanation.count(choice))
     == recursive_calls
+  expect_frames_told(explanation, translation)
+}
 
+fn expect_frames_told(explanation: Str, translation: Translation) {
   // Each frame is written as in "[2, n, sum]".
   told = explanation.lines().filter_map(line => {
     (held, step) = (try line.strip_prefix("    It saves ")).cut_text(", and resumes at step ")
@@ -210,14 +214,19 @@ test "the explanation covers every call, and its frames are those in the printed
 }
 
 test "each accumulator's updates are those in the printed program, in the same order" (seed: Int) {
-  source = checker.read_program(samples.program(seed))
-  translation = translator.translate(source)
+  expect_updates_told(samples.program(seed))
+}
+
+fn expect_updates_told(text: Str, fit: Int? = none) {
+  source = checker.read_program(text)
+  translation = translator.translate(source, fit)
   told = explain(source, translation).lines().filter_map(line => {
     Text((try line.strip_prefix("    Accumulator: ")).trim_suffix(", and then a jump."))
   })
 
-  var printed = List<Text>()
-  for group in translation.groups {
+  var printed = List<Text>(), groups = copy translation.groups
+  if translation.shared is some(shared) { groups.push(shared.work) }
+  for group in groups {
     function =
       translation.program.functions[translation.program.positions()[group.merged.functions[0].name]]
     var updates = List<Text>()
@@ -248,10 +257,14 @@ fn temporaries_in(line: Str) -> List<Text> {
 }
 
 // This reads only the text, so the source mustn't have a name such as t1 of its own.
-fn expect_temporaries_explained(text: Str) {
+fn expect_temporaries_explained(text: Str, fit: Int? = none) {
   functions = checker.read_program(text).functions
+  for section in explained(text, fit).split_text("\n\n") { expect_explained_in(section, functions) }
+}
+
+fn expect_explained_in(section: Str, functions: [Function]) {
   var explained_in = Map<Text, Set<Text>>()
-  for call in explained(text).split_text("\n  line ").list()[1..] {
+  for call in section.split_text("\n  line ").list()[1..] {
     line_number = call.cut(':').0.to_int() else panic("a call starts with its line")
     caller = functions.last_where(function => function.line <= line_number) else panic("it has one")
     edit so_far = explained_in.get_or_insert(caller.name, Set())
@@ -286,6 +299,113 @@ test "so are temporaries that are made from others, several deep" {
     operand = middle.replace("A", "({inner})").replace("A", "f(n)").replace("B", "f(1)")
     value = outer.replace("A", "({operand})").replace("B", "f(2)")
     expect_temporaries_explained("fn same(x) \{ x }\nfn f(n) \{ if n \{ {value} } }")
+  }
+}
+
+test "the shared loop's section has its own frames, and one for each copy of a call" {
+  source = """
+    fn one(n) \{ n }
+    fn two(n) \{ one(n) + 1 }
+    fn size(n) \{ if n \{ size(n - 1) + 1 } }
+    fn three(n) \{ two(size(n)) }
+    fn walk(n) \{
+      if n % 2 \{ r = walk(n - 1) } else \{ r = 0 }
+      r + two(n) * three(0)
+    }
+    fn main() \{ if walk(3) \{ r = walk(1) } else \{ r = 0 }; three(r) }
+    """
+
+  expect explained(source, 3) == """
+    size calls itself.
+      line 3: size(n - 1)
+        Accumulator: sum = sum + 1, and then a jump.
+        Doing that before the call can't print anything or add a way to fail.
+
+    To fit in 3 calls, two, three, walk and main share the loop in shared_loop.
+      line 4: two(size(n))
+        Jump: it's the last thing that three does.
+      line 6: walk(n - 1)
+        Frame: two(n) * three(0) may never end, so it has to wait for the call.
+        It saves n, and resumes at step 4.
+      line 7: two(n)
+        Frame: a real call wouldn't fit.
+        It saves r, and resumes at step 5.
+        It saves r, and resumes at step 7.
+      line 7: three(0)
+        Frame: a real call wouldn't fit.
+        It saves r and t1, and resumes at step 6.
+        It saves r and t3, and resumes at step 8.
+        Here t1 is two(n).
+        Here t3 is two(n).
+      line 9: walk(3)
+        Frame: a real call wouldn't fit.
+        It saves no variables, and resumes at step 9.
+      line 9: walk(1)
+        Frame: a real call wouldn't fit.
+        It saves no variables, and resumes at step 11.
+      line 9: three(r)
+        Jump: it's the last thing that main does.
+
+    Not recursive, and so not changed: one, two and three.
+
+    """
+}
+
+test "a call in an accumulator's update gets a frame, and a temporary for its value" {
+  source = """
+    fn one(n) \{ n * n }
+    fn two(n) \{ one(n) + 1 }
+    fn total(n) \{ if n \{ total(n - 1) + two(n) } }
+    """
+
+  expect explained(source, 2) == """
+    To fit in 2 calls, one, two and total share the loop in shared_loop.
+      line 2: one(n)
+        Frame: a real call wouldn't fit.
+        It saves no variables, and resumes at step 3.
+      line 3: total(n - 1)
+        Accumulator: sum = sum + t2, and then a jump.
+        That may fail sooner than it did, but the call prints nothing, so no line is lost.
+        Here t2 is two(n).
+      line 3: two(n)
+        Frame: a real call wouldn't fit.
+        It saves n and sum, and resumes at step 4.
+
+    Not recursive, and so not changed: one and two.
+
+    """
+}
+
+test "the shared loop's section covers each call that's no longer real, as it's printed" (
+  seed: Int,
+) {
+  text = layers.program(seed)
+  source = checker.read_program(text)
+  depths = translator.translate(source).depths
+  for fit in 2..=4 {
+    translation = translator.translate(source, fit)
+    explanation = explain(source, translation)
+    expect_frames_told(explanation, translation)
+    expect_updates_told(text, fit)
+    expect_temporaries_explained(text.replace("t1", "own").replace("t3", "mine"), fit)
+    (_, some(section)) = explanation.cut_text("To fit in ") else continue
+    in_loop = source.functions.filter(function => {
+      translation.text
+          .cut_text("fn shared_loop(").1
+          ?.cut_text("\n\n").0
+          .contains("# Start of {function.name}.")
+        == true
+    })
+
+    expect section.starts_with(
+      "{fit} calls, {listed(in_loop.map(function => function.name))} share "
+    )
+    expected = in_loop
+      .flat_map(function => calls.in_block(function.body))
+      .filter(call => depths[call.callee] > fit - 2)
+      .map(call => "  line {call.site.line}: {printer.call_text(call)}")
+    expect section.lines().filter(line => line.starts_with("  line ")).map(line => Text(line))
+      == expected
   }
 }
 
