@@ -7,33 +7,61 @@ import ./comparison { Run }
 import ./depth
 import ./explanation
 import ./machine { Limits, Outcome }
+import ./number { Number }
 import ./parser
 import ./syntax { Expr, Mistake, Program }
 import ./translator { Translation }
 
 // Rewrites recursive functions as loops.
 type Command =
-  | rewrite(file: cli.FileOrDash)  // print the program with loops in place of recursion
-  | explain(file: cli.FileOrDash)  // say what's done with each recursive call, and why
-  | depth(file: cli.FileOrDash)  // say how many calls at once each rewritten function may need
+  | rewrite(file: cli.FileOrDash, Options)  // print the program with loops in place of recursion
+  | explain(file: cli.FileOrDash, Options)  // say what's done with each recursive call, and why
+  // say how many calls at once each rewritten function may need
+  | depth(file: cli.FileOrDash, Options)
   | run(file: cli.FileOrDash, call: Text?, RunOptions)  // evaluate CALL, which is main() by default
   | compare(file: cli.FileOrDash, call: Text?, CompareOptions)  // evaluate it in both versions
 
+data Options {
+  fit: Fit?,  // rewrite it to need at most N calls at once
+}
+
 data RunOptions {
   rewritten: Bool,  // run the rewritten program
+  fit: Fit?,        // run a rewrite that needs at most N calls at once
   stack: Count?,    // allow at most N calls at once
   steps: Count?,    // stop after N calls and turns of loops
 }
 
 data CompareOptions {
+  fit: Fit?,      // rewrite it to need at most N calls at once
   steps: Count?,  // stop each version after N calls and turns of loops
 }
 
 type Count = Int where it >= 0
 
+data Fit { calls: Int } where calls >= 2
+
+Fit is Shown {
+  fn text(self) -> Text { "{@calls}" }
+}
+
+Fit is FromText {
+  misfit = "must be a whole number of 2 or more"
+
+  // No program is deeper than the largest Int, so that does as well as any larger number.
+  fn read(text: Str) -> Fit? {
+    match try Number.parse(text) {
+      :small(calls) if calls >= 2 => Fit { calls }
+      :large(_) if not text.starts_with("-") => Fit { calls: Int.max_value() }
+      else => none
+    }
+  }
+}
+
 Command is cli.Cli
-RunOptions is cli.Cli
-CompareOptions is cli.Cli
+Options is cli.Cli { fit as "--fit N" }
+RunOptions is cli.Cli { fit as "--fit N" }
+CompareOptions is cli.Cli { fit as "--fit N" }
 
 const run_stopped: u8 = 1
 const bad_input: u8 = 2
@@ -62,25 +90,26 @@ fn main() -> u8 {
 
 fn perform(command: Command) {
   match command {
-    :rewrite(file) => print_lines(translate(load(file)).text)
-    :explain(file) => {
+    :rewrite(file, options) => print_lines(translate(load(file), options.fit).text)
+    :explain(file, options) => {
       source = load(file)
-      print_lines(explanation.explain(source, translate(source)))
+      print_lines(explanation.explain(source, translate(source, options.fit)))
     }
-    :depth(file) => {
+    :depth(file, options) => {
       source = load(file)
-      translation = translate(source)
+      translation = translate(source, options.fit)
       print_lines(depth.report(source, translation.program, translation.depths))
     }
     :run(file, call, options) => {
       source = load(file)
       start = start_of(call, source)
-      program = if options.rewritten { translate(source).program } else { source }
+      is_rewritten = options.rewritten or options.fit is not none
+      program = if is_rewritten { translate(source, options.fit).program } else { source }
       run(program, start, Limits { stack: options.stack, steps: options.steps })
     }
     :compare(file, call, options) => {
       source = load(file)
-      compare(source, start_of(call, source), Limits { steps: options.steps })
+      compare(source, start_of(call, source), options.fit, Limits { steps: options.steps })
     }
   }
 }
@@ -100,8 +129,8 @@ fn load(file: cli.FileOrDash) -> Program {
   }
 }
 
-fn translate(source: Program) -> Translation {
-  translator.translate(source) catch _ {
+fn translate(source: Program, fit: Fit? = none) -> Translation {
+  translator.translate(source, fit?.calls) catch _ {
     fail Failure { exit_code: bad_input, message: "once it's rewritten, {parser.too_deep}" }
   }
 }
@@ -124,13 +153,14 @@ fn run(program: Program, start: Expr, limits: Limits) {
   Console.print("=> {returned.text()}")
 }
 
-fn compare(source: Program, start: Expr, limits: Limits) {
+fn compare(source: Program, start: Expr, fit: Fit?, limits: Limits) {
   // It succeeds only if a run of the source and a run of its translation did the same.
   claim if succeeds {
-    any translator.translate(given, _) returned translation {
+    any translator.translate(given, given_fit) returned translation {
       any comparison.record(first, first_start, _) returned original {
         any comparison.record(second, second_start, _) returned rewritten {
           given == source
+            and given_fit == fit?.calls
             and first == source
             and second == translation.program
             and first_start == start
@@ -141,7 +171,7 @@ fn compare(source: Program, start: Expr, limits: Limits) {
     }
   }
 
-  translation = translate(source)
+  translation = translate(source, fit)
   original = comparison.record(source, start, limits)
   report_verdict(original, comparison.record(translation.program, start, limits))
 }

@@ -282,6 +282,138 @@ test "depth lists each function, and then the longest chain" with scenarios {
   })
 }
 
+test "the calculator fits in four calls, or in two" with scenarios {
+  with_tool(() => {
+    expect run_command("depth calculator.rec --fit 4") == CommandResult {
+      stdout: """
+        second: 1
+        third: 2
+        between: 1
+        is_digit: 2
+        starts_number: 3
+        number: 4
+        scan: 4
+        kind: 1
+        next_is: 2
+        expect: 3
+        sum: 4
+        term: 4
+        atom: 4
+        parse: 4
+        value_of: 3
+        calculate: 4
+        each: 4
+        main: 4
+        Deepest: number > starts_number > is_digit > between
+
+        """,
+    }
+
+    expect run_command("compare calculator.rec --fit 4") == CommandResult {
+      stdout: """
+        original:  call depth 20, printed 2 lines, returned 0
+        rewritten: call depth 4, printed 2 lines, returned 0
+        The two versions agree.
+
+        """,
+    }
+
+    failing =
+      run_command("run calculator.rec 'each([[50, 42, 51], [40, 49], [55]])' --fit 2 --stack 2")
+    expect (failing.exit_code, failing.stdout) == (1, "6\n999 41\n")
+    expect failing.stderr.contains("'head' needs")
+    expect run_command(
+      "run - --stack 2",
+      input: run_command("rewrite calculator.rec --fit 2").stdout,
+    ) == CommandResult { stdout: "15\n21\n=> 0\n" }
+  })
+}
+
+test "groups with different accumulators share a loop" with scenarios {
+  source = """
+    fn say(n) \{ print n; n }
+    fn square(n) \{ n * n }
+    fn squares(n) \{ if n == 0 \{ 0 } else \{ square(n) + squares(n - 1) } }
+    fn upto(n) \{ if n == 0 \{ [] } else \{ upto(n - 1) ++ [squares(n)] } }
+    fn scaled(n) \{ if n == 0 \{ squares(2) } else \{ n * scaled(n - 1) + squares(n) } }
+    fn below(n, limit) \{ say(n) < limit }
+    fn main() \{
+      n = 0
+      while below(n, 2) or say(0) and say(99) \{
+        n = n + 1
+        print upto(n + 1), scaled(n), n
+      }
+      [n, squares(1000), say(7) - say(scaled(3))]
+    }
+    """
+
+  with_tool(() => {
+    expect run_command("run - --fit 2 --stack 2", input: source) == CommandResult {
+      stdout: "0\n[1, 5] 6 1\n1\n[1, 5, 14] 17 2\n2\n0\n7\n65\n=> [2, 333833500, -58]\n",
+    }
+  })
+}
+
+test "explain adds a section for the shared loop" with scenarios {
+  source = """
+    fn gcd(a, b) \{ if b == 0 \{ a } else \{ gcd(b, a % b) } }
+    fn reduce(n) \{ gcd(n, 12) }
+    fn main() \{ reduce(18) }
+    """
+
+  with_tool(() => {
+    expect run_command("explain - --fit 2", input: source) == CommandResult {
+      stdout: """
+        gcd calls itself.
+          line 1: gcd(b, a % b)
+            Jump: it's the last thing that gcd does.
+
+        To fit in 2 calls, gcd, reduce and main share the loop in shared_loop.
+          line 1: gcd(b, a % b)
+            Jump: it's the last thing that gcd does.
+          line 2: gcd(n, 12)
+            Jump: it's the last thing that reduce does.
+          line 3: reduce(18)
+            Jump: it's the last thing that main does.
+
+        Not recursive, and so not changed: reduce.
+
+        """,
+    }
+  })
+}
+
+test "the shared loop's name gives way to the programmer's" with scenarios {
+  source = """
+    fn main() \{ print is_even(9); 1 }
+    fn is_even(n) \{ n == 0 or is_odd(shared_loop(n)) }
+    fn is_odd(n) \{ n != 0 and is_even(n - 1) }
+    fn shared_loop(n) \{ n - 1 }
+    """
+
+  with_tool(() => {
+    expect run_command("depth - --fit 3", input: source) == CommandResult {
+      stdout: "main: 3\nis_even: 3\nis_odd: 3\nshared_loop: 1\nDeepest: main > shared_loop2 > shared_loop\n",
+    }
+  })
+}
+
+test "a program that already fits gets the same answers, and an N below 2 is bad input"
+    with scenarios {
+  command = each("rewrite", "explain", "depth", "run --rewritten", "compare")
+  with_tool(() => {
+    for fit in ["9", "100000000000000000000"] {
+      expect run_command("{command} calculator.rec --fit {fit}")
+        == run_command("{command} calculator.rec")
+    }
+
+    for fit in ["1", "0", "-2", "-100000000000000000000", "2.5", "two", "''"] {
+      refused = run_command("{command} calculator.rec --fit {fit}")
+      expect (refused.exit_code, refused.stdout) == (2, "") and refused.stderr.contains("--fit")
+    }
+  })
+}
+
 test "a lone CR ends a comment, a statement and a line" with scenarios {
   with_tool(() => {
     expect run_command("run -", input: "# A greeting.\rfn main() \{\r  print 1\r  2\r}\r")
@@ -334,6 +466,7 @@ test "a file's line ends change no answer" (seed: Int) with scenarios {
       "rewrite -",
       "explain -",
       "depth -",
+      "explain - --fit 2",
       "run - --steps 500",
       "compare - --steps 500",
     ] {
