@@ -71,3 +71,25 @@ for depth in 1997 100000; do
   test "$code" = 2
   grep -q "nested more than 2,000 levels deep" err
 done
+
+# A chain of 2,000 functions, each with its own parameter names, fits in seconds and stays small.
+for i in $(seq 0 1998); do
+  echo "fn f$i(a$i, b$i) { if a$i < 0 { return 0 }; f$((i + 1))(a$i + 1, b$i) + b$i }"
+done > chain.rec
+echo "fn f1999(a, b) { a } fn main() { f0(0, 2) }" >> chain.rec
+test "$("$PROGRAM" depth chain.rec | head -n 1)" = "f0: 2000"
+for fit in 2 1000; do
+  timeout 30 "$PROGRAM" rewrite chain.rec --fit $fit > fitted.rec
+  test "$(wc -c < fitted.rec)" -lt 4000000
+  test "$("$PROGRAM" run fitted.rec --stack $fit)" = "=> 5997"
+  test "$(timeout 30 "$PROGRAM" depth chain.rec --fit $fit | head -n 1)" = "f0: $fit"
+  timeout 30 "$PROGRAM" explain chain.rec --fit $fit > out
+  timeout 30 "$PROGRAM" compare chain.rec --fit $fit > out
+done
+
+# Deep recursions, a large group and deeply nested code fit in two calls too.
+for file in deep.rec ring.rec relay.rec; do
+  test "$("$PROGRAM" run $file --fit 2 --stack 2)" = "$("$PROGRAM" run $file)"
+done
+echo "fn h(n) { n } fn g(n) { h(n) } fn main() { $(repeat 1980 'if 1 {') return [g(7)] $(repeat 1980 '}') }" > nested.rec
+test "$("$PROGRAM" run nested.rec --fit 2 --stack 2)" = "=> [7]"
