@@ -1,4 +1,5 @@
-// The last check on a rewritten program: that no function can call itself.
+// The last checks on a rewritten program: that no function can call itself, and that no chain of
+// calls is longer than its depths say.
 import ./syntax { Expr, Program, Statement }
 
 spec fn expr_calls(expr: Expr, name: Text) -> Bool {
@@ -30,6 +31,11 @@ pub spec fn calls_directly(program: Program, caller: Text, callee: Text) -> Bool
   }
 }
 
+// Whether each of two or more functions calls the next.
+pub spec fn is_chain(program: Program, chain: [Text]) -> Bool {
+  chain.size >= 2 and every i in 1..chain.size { calls_directly(program, chain[i - 1], chain[i]) }
+}
+
 // Whether each function in the chain calls the next, and the last is the first again.
 pub spec fn is_cycle(program: Program, chain: [Text]) -> Bool {
   chain.size >= 2
@@ -49,6 +55,12 @@ pub fn calls_only_downward(program: Program, ranks: Ranks) -> Bool {
     every chain: List<Text> { not is_cycle(program, chain) }
   }
 
+  claim if result {
+    every chain: List<Text> {
+      if is_chain(program, chain) { falls_by(ranks, chain, chain.size - 1) }
+    }
+  }
+
   for function in program.functions {
     rank = ranks.get(function.name) else return false
     if not block_is_below(function.body, ranks, rank) { return false }
@@ -58,7 +70,38 @@ pub fn calls_only_downward(program: Program, ranks: Ranks) -> Bool {
     if is_cycle(program, chain) { ranks_fall(program, ranks, chain, chain.size - 1) }
   }
 
+  prove every chain: List<Text> {
+    if is_chain(program, chain) { falls_by(ranks, chain, chain.size - 1) }
+  } by {
+    if is_chain(program, chain) { ranks_fall(program, ranks, chain, chain.size - 1) }
+  }
+
   true
+}
+
+// Returns true if there's no recursion, and no chain has more functions than the depth of its
+// first, or than `limit`. The depths needn't be trusted.
+pub fn keeps_within(program: Program, depths: Ranks, limit: Int) -> Bool {
+  claim if result {
+    every chain: List<Text> { not is_cycle(program, chain) }
+  }
+
+  claim if result {
+    every chain: List<Text> {
+      if is_chain(program, chain) {
+        depths.get(chain[0]) is some(depth) and chain.size <= depth <= limit
+      }
+    }
+  }
+
+  depths.all((_, depth) => 1 <= depth <= limit) and calls_only_downward(program, depths)
+}
+
+// Whether the rank has fallen by at least one for each call, up to the function at `last`.
+spec fn falls_by(ranks: Ranks, chain: [Text], last: Int) -> Bool {
+  0 <= last < chain.size
+    and ranks.has(chain[0])
+    and is_below(ranks, chain[last], ranks[chain[0]] - last + 1)
 }
 
 spec fn stays_below(function: syntax.Function, ranks: Ranks) -> Bool {
@@ -71,9 +114,9 @@ spec fn stays_below(function: syntax.Function, ranks: Ranks) -> Bool {
 
 proof fn ranks_fall(program: Program, ranks: Ranks, chain: [Text], last: Int) {
   require every function in program.functions { stays_below(function, ranks) }
-  require is_cycle(program, chain), 1 <= last < chain.size
+  require is_chain(program, chain), 1 <= last < chain.size
   decreases last
-  claim ranks.has(chain[0]) and is_below(ranks, chain[last], ranks[chain[0]])
+  claim falls_by(ranks, chain, last)
 
   prove calls_directly(program, chain[last - 1], chain[last])
 

@@ -32,3 +32,15 @@ expect not calls_only_downward(
 )
 
 expect not calls_only_downward(checker.read_program(`fn unranked() {}`), ranks)
+
+test "a depth has to be above its callees', at least 1, and within the limit" {
+  program = checker.read_program(`fn low() {} fn high() { low() }`)
+  for (low, high, limit, is_kept) in [
+    (1, 2, 2, true),
+    (1, 2, 1, false),
+    (1, 1, 2, false),
+    (0, 1, 2, false),
+  ] {
+    expect keeps_within(program, Map.of_pairs([("low", low), ("high", high)]), limit) == is_kept
+  }
+}

@@ -47,6 +47,16 @@ pub fn translate(source: Program, fit: Int? = none) -> Translation {
     every chain: List<Text> { not acyclic.is_cycle(result.program, chain) }
   }
 
+  // No chain of calls is longer than the depth of its first function, or than `fit`.
+  claim if succeeds {
+    every chain: List<Text> {
+      if acyclic.is_chain(result.program, chain) {
+        (result.depths.get(chain[0]) is some(deepest) and chain.size <= deepest)
+          and if fit is some(limit) { chain.size <= limit }
+      }
+    }
+  }
+
   var function_names = names.avoiding(source.functions.map(function => function.name))
   var known = Knowledge(), shared: SharedLoop? = none
   var groups = rewritten_groups(source, edit known, edit function_names)
@@ -59,8 +69,8 @@ pub fn translate(source: Program, fit: Int? = none) -> Translation {
   text = printer.program_text(assembled(source, groups, shared))
   program = read_back(text)
   depths = depth.of_functions(program)
-  if not acyclic.calls_only_downward(program, depths) {
-    panic("the rewritten program recurses, or is deeper than it seems")
+  if not acyclic.keeps_within(program, depths, fit else Int.max_value()) {
+    panic("the rewritten program recurses, or is too deep")
   }
 
   Translation { text, program, depths, groups, shared }
