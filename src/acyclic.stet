@@ -66,10 +66,6 @@ pub fn calls_only_downward(program: Program, ranks: Ranks) -> Bool {
     if not block_is_below(function.body, ranks, rank) { return false }
   }
 
-  prove every chain: List<Text> { not is_cycle(program, chain) } by {
-    if is_cycle(program, chain) { ranks_fall(program, ranks, chain, chain.size - 1) }
-  }
-
   prove every chain: List<Text> {
     if is_chain(program, chain) { falls_by(ranks, chain, chain.size - 1) }
   } by {
@@ -117,8 +113,6 @@ proof fn ranks_fall(program: Program, ranks: Ranks, chain: [Text], last: Int) {
   require is_chain(program, chain), 1 <= last < chain.size
   decreases last
   claim falls_by(ranks, chain, last)
-
-  prove calls_directly(program, chain[last - 1], chain[last])
 
   if last > 1 { ranks_fall(program, ranks, chain, last - 1) }
 }

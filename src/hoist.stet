@@ -44,6 +44,8 @@ pub fn with_calls_lifted(
   var functions = List<Function>()
   for at, member in members {
     invariant grows(scope, hoister.names.taken) and functions.size == at
+
+    // The names that are taken only grow, so each member is hoisted with all of its own among them.
     invariant every done in 0..at {
       if running.is_checked(members[done]) { does_the_same(functions[done], members[done]) }
     }
