@@ -13,6 +13,9 @@
 9. With `--fit N`, no run ever has more than N calls at once, whichever function I call. Rules 1 to 8
    hold for a fitted program too.
 10. No run goes deeper than `depth` says.
+11. A sum that starts from my own value, such as
+    `fn add(a, b) { if b == 0 { a } else { 1 + add(a, b - 1) } }`, runs in the same small memory,
+    however many calls the original makes.
 
 ## Other rules
 
@@ -41,6 +44,14 @@
   and each keeps its number and its comment. Those blocks count as levels of nesting.
 - A call's value may reach its `return` through variables, and out of an `if` or by a `break`. But
   any statement on the way that doesn't carry the value on, even `k = 2`, makes the call save a frame.
+- A call that only `+`, `-`, `*` or a minus sign waits for gets an accumulator and a jump, whatever its
+  group's returns are, and takes one turn of the loop. Any other reason for a frame still applies,
+  and `explain` gives that one.
+- The exception is a group in which some call qualifies for a list accumulator without that rule.
+  There, arithmetic needs an integer from every return, and `explain` says so.
+- A list that's returned with no arithmetic waiting for it comes back unchanged. With any waiting, the
+  run fails, even if that adds up to nothing, though its error may name another operator. The variable
+  that tells the two apart is listed with a call's updates, and with a frame that saves it.
 - A variable that a loop assigns has no known kind after it, which can rule out an accumulator.
 - A call to a function outside the caller's group stays a call, even if it's final, unless `--fit`
   puts both in the shared loop.
