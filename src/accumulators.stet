@@ -6,14 +6,19 @@
 //
 // A call whose pending work goes into those parameters becomes a final call. Any other starts its
 // callee with empty ones. A group gets only the accumulators that it uses.
+//
+// Where arithmetic may meet a list, a flag says whether any is waiting. The sum can't say that,
+// since `0 + r` has to fail on a list, and a plain r mustn't:
+//
+//   if waiting { sum + product * r } else { r }
 part proofs/accumulators
 
 import ./meaning { Thing, World, evaluate, value_of }
 import ./names
-import ./pending { Decision, Operation }
+import ./pending { Decision, Operation, Plan }
 import ./syntax { Call, Expr, Function, Site, Statement, assignment, integer }
 
-type Role = sum | product | prefix | suffix
+type Role = sum | product | prefix | suffix | waiting
 
 // `starts` has each new parameter and its empty value, and `updates` what replaced pending work.
 pub data Accumulated {
@@ -26,6 +31,7 @@ type Rewriter {
   members: Set<Text>,
   decisions: read Map<Site, Decision>,
   variables: Map<Role, Text>,
+  value_name: Text,  // holds what's returned, while the flag is tested
   updates: Map<Site, List<Statement>> = Map(),
 }
   claim are_distinct(@variables)
@@ -39,6 +45,7 @@ pub fn introduced(
   for _, decision in decisions {
     if decision is :accumulate(plan) {
       used.extend(plan.operations.map(operation => role_of(operation)))
+      if plan.sets_flag { used.add(:waiting) }
     }
   }
 
@@ -57,6 +64,7 @@ pub fn introduced(
     members: Set.of(members.map(member => member.name)),
     decisions,
     variables,
+    value_name: free.fresh("value"),
   }
 
   rewritten = members.map(member => Function {
@@ -79,7 +87,7 @@ fn role_of(operation: Operation) -> Role {
 
 fn Role.empty(self) -> Expr {
   match self {
-    :sum => integer(0)
+    :sum | :waiting => integer(0)
     :product => integer(1)
     :prefix | :suffix => :apply(:list, [])
   }
@@ -92,14 +100,19 @@ fn Rewriter.block(edit self, block: [Statement]) -> List<Statement> {
       :assign([target], [:call(call)]) if @members.has(call.callee) => {
         if @decisions[call.site] is :accumulate(plan) {
           // All that follows is the pending work, and its return.
-          @updates[call.site] = @updates_for(plan.operations)
+          @updates[call.site] = @flagged_updates(plan)
           return out + @updates[call.site] + [Statement { ..statement, action: @final_call(call) }]
         }
 
         :assign([target], [with_arguments(call, @variables.map((role, _) => role.empty()))])
       }
       :finish(:call(call)) if @members.has(call.callee) => @final_call(call)
-      :finish(value) => :finish(@answer(value))
+      :finish(value) if @variables.has(:waiting) and value is :apply(_, _) | :call(_) => {
+        // The answer names it twice.
+        out.push(Statement { ..statement, action: :assign([@value_name], [value]) })
+        :finish(@flagged_answer(:variable(@value_name)))
+      }
+      :finish(value) => :finish(@flagged_answer(value))
       :branch(condition, yes, no) => :branch(condition, @block(yes), @block(no))
       :repeat(condition, body) => :repeat(condition, @block(body))
       else => statement.action
@@ -120,6 +133,20 @@ fn Rewriter.final_call(self, call: Call) -> syntax.Action {
 
 fn with_arguments(call: Call, extra: List<Expr>) -> Expr {
   :call(Call { ..call, arguments: call.arguments + extra })
+}
+
+// The updates, and then the flag's, if the plan has one.
+fn Rewriter.flagged_updates(self, plan: Plan) -> List<Statement> {
+  updates = @updates_for(plan.operations)
+  if plan.sets_flag { updates + [assignment(@variables[:waiting], integer(1))] } else { updates }
+}
+
+// The answer, if anything waits for `value`. A number needs no test, since the accumulators are
+// empty until the flag is set.
+fn Rewriter.flagged_answer(self, value: Expr) -> Expr {
+  answer = @answer(value)
+  flag = @variables.get(:waiting) else return answer
+  if value is :number(_) { answer } else { :apply(:choose, [:variable(flag), answer, copy value]) }
 }
 
 // The statements that do the work before the call.
@@ -274,7 +301,7 @@ spec fn integer_meets_empty_suffix(
 // Whether each accumulator holds a value of its kind.
 spec fn are_ready(variables: Map<Role, Text>, world: World) -> Bool {
   every role, name in variables {
-    (world.get(name) is :integer(_)) == (role is :sum | :product)
+    (world.get(name) is :integer(_)) == (role is :sum | :product | :waiting)
   }
 }
 

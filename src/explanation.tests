@@ -132,7 +132,7 @@ test "a frame's reason names what's in the way" {
     ("print; f(n) + n", "using n may fail, and the call may print first."),
     ("(f(n) ++ n) ++ []", "an accumulator would need n to be a list, and it may not be."),
     (
-      "if n \{ n } else \{ -f(n) }",
+      "if n \{ n :: f(0) } else \{ -f(n) }",
       "an accumulator would need an integer from every return, and the one at line 1 may give something else.",
     ),
   )
@@ -233,7 +233,7 @@ fn expect_updates_told(text: Str, fit: Int? = none) {
     syntax.each_statement(function.body, statement => {
       if statement.action is :assign([target], [value])
           and group.accumulated.starts.has(target)
-          and syntax.variables_in(value).has(target) {
+          and value != group.accumulated.starts[target] {
         updates.push(printer.statement_text(statement))
       } else if not updates.is_empty() {
         printed.push(replace(edit updates, []).join("; "))

@@ -414,6 +414,111 @@ test "a program that already fits gets the same answers, and an N below 2 is bad
   })
 }
 
+const add_source = `fn add(a, b) { if b == 0 { a } else { 1 + add(a, b - 1) } }`
+
+test "a sum that starts from any value takes one turn for each call" with scenarios {
+  total = """
+    fn upto(a, b) \{ if a > b \{ [] } else \{ a :: upto(a + 1, b) } }
+    fn total(xs) \{ if tail(xs) == [] \{ head(xs) } else \{ head(xs) + total(tail(xs)) } }
+    fn main() \{ print total([7]); total(upto(1, 1000)) }
+    """
+
+  swing = `fn swing(x, n) { if n == 0 { x } else if n % 100 == 0 { 2 * swing(x, n - 1) } else { n - swing(x, n - 1) } }`
+  ledger = """
+    fn first(xs) \{ head(xs) }
+    fn earn(n, opening) \{ if n == 0 \{ first(opening) } else \{ spend(n - 1, opening) + 5 } }
+    fn spend(n, opening) \{ if n == 0 \{ first(opening) } else \{ earn(n - 1, opening) - 2 } }
+    fn main() \{ print earn(1000, [40]); spend(1, [40]) }
+    """
+
+  with_tool(() => {
+    expect run_command("run - 'add(5, 1000)' --rewritten --stack 1 --steps 1200", input: add_source)
+      == CommandResult { stdout: "=> 1005\n" }
+    expect run_command("run - --rewritten --steps 2300", input: total)
+      == CommandResult { stdout: "7\n=> 500500\n" }
+    expect run_command("run - 'swing(3, 1000)' --rewritten --steps 1200", input: swing)
+      == CommandResult { stdout: "=> -7628\n" }
+    expect run_command("run - --fit 2 --stack 2 --steps 1200", input: ledger)
+      == CommandResult { stdout: "1540\n=> 38\n" }
+  })
+}
+
+test "such a sum returns a list if nothing is added to it, and otherwise fails" with scenarios {
+  with_tool(() => {
+    expect run_command("run - 'add([5], 0)' --rewritten", input: add_source)
+      == CommandResult { stdout: "=> [5]\n" }
+    expect run_command("run - 'add([5], 1)' --rewritten", input: add_source)
+      == refusal(1, "failed at line 6: '+' needs integers")
+  })
+}
+
+test "explain gives such a sum's updates, or the reason that's left for its frame" with scenarios {
+  noisy = """
+    fn total(xs) \{
+      print head(xs)
+      if tail(xs) == [] \{ head(xs) } else \{ head(xs) + total(tail(xs)) }
+    }
+    """
+
+  factorial = `fn factorial(n) { if n == 0 { 1 } else { n * factorial(n - 1) } }`
+  power =
+    `fn power(b, e, m, start) { if e == 0 { start } else { b * power(b, e - 1, m, start) % m } }`
+  with_tool(() => {
+    expect run_command("explain -", input: add_source) == CommandResult {
+      stdout: """
+        add calls itself.
+          line 1: add(a, b - 1)
+            Accumulator: sum = sum + 1; waiting = 1, and then a jump.
+            Doing that before the call can't print anything or add a way to fail.
+
+        """,
+    }
+
+    expect run_command("explain -", input: noisy) == CommandResult {
+      stdout: """
+        total calls itself.
+          line 3: total(tail(xs))
+            Frame: using t1 may fail, and the call may print first.
+            It saves t1, and resumes at step 1.
+            Here t1 is head(xs).
+
+        """,
+    }
+
+    expect run_command("explain -", input: "{power}\n{factorial}\n") == CommandResult {
+      stdout: """
+        power calls itself.
+          line 1: power(b, e - 1, m, start)
+            Frame: an accumulator can't stand for the pending '%'.
+            It saves no variables, and resumes at step 1.
+
+        factorial calls itself.
+          line 2: factorial(n - 1)
+            Accumulator: product = product * n, and then a jump.
+            Doing that before the call can't print anything or add a way to fail.
+
+        """,
+    }
+
+    expect run_command("rewrite -", input: factorial) == CommandResult {
+      stdout: """
+        fn factorial(n) \{
+          product = 1
+          loop \{
+            if n == 0 \{
+              return product
+            } else \{
+              product = product * n
+              n = n - 1
+            }
+          }
+        }
+
+        """,
+    }
+  })
+}
+
 test "a lone CR ends a comment, a statement and a line" with scenarios {
   with_tool(() => {
     expect run_command("run -", input: "# A greeting.\rfn main() \{\r  print 1\r  2\r}\r")

@@ -78,12 +78,13 @@ pub type Obstacle =
   | doubtful_return(line: Int, Kind)
   | no_room  // It isn't recursive, but the stack is too small for it.
 
-// The outermost operation is first. If there are none, the call is final.
-pub data Plan { operations: List<Operation>, may_fail_sooner: Bool }
+// The outermost operation is first. If there are none, the call is final. A call sets a flag if
+// arithmetic waits for it, and the group may return a list.
+pub data Plan { operations: List<Operation>, may_fail_sooner: Bool, sets_flag: Bool = false }
 
 pub type Decision = accumulate(Plan) | keep_frame(Obstacle)
 
-type Planner { knowledge: read Knowledge, doubtful_lines: Map<Kind, Int> }
+type Planner { knowledge: read Knowledge, doubtful_lines: Map<Kind, Int>, may_set_flag: Bool }
 
 // Whether the summaries and the facts are true of the world.
 spec fn Planner.trusts(self, world: World, facts: Facts) -> Bool {
@@ -101,15 +102,27 @@ pub fn decisions(members: [Function], edit known: Knowledge) -> Map<Site, Decisi
     if known.doubtful_return(members, kind) is some(line) { doubtful_lines[kind] = line }
   }
 
-  planner = Planner { knowledge: known, doubtful_lines }
+  // A group that has an accumulator for lists does without a flag.
+  planner = Planner { knowledge: known, doubtful_lines, may_set_flag: false }
+  decided = planner.decide(members)
+  needs_flag = decided.any((_, decision) => decision is :keep_frame(:doubtful_return(_, :integer)))
+  builds_lists = decided.any((_, decision) => {
+    decision is :accumulate(plan) and plan.operations.any(operation => operation.kind() is :list)
+  })
+
+  if builds_lists or not needs_flag { return decided }
+  Planner { ..planner, may_set_flag: true }.decide(members)
+}
+
+fn Planner.decide(self, members: [Function]) -> Map<Site, Decision> {
   names = Set.of(members.map(member => member.name))
   routes_after = routes.after_calls(members)
   var decided = Map<Site, Decision>()
   for member in members {
-    known.each_with_facts(member.body, (statement, facts) => {
+    @knowledge.each_with_facts(member.body, (statement, facts) => {
       if statement.action is :assign([_], [:call(call)]) and names.has(call.callee) {
         decided[call.site] = if routes_after.get(call.site) is some(route) {
-          Decision.accumulate(planner.plan(call, route, facts)) catch obstacle {
+          Decision.accumulate(@plan(call, route, facts)) catch obstacle {
             Decision.keep_frame(obstacle)
           }
         } else {
@@ -157,11 +170,13 @@ fn Planner.plan(self, call: Call, route: [Leg], before: Facts) -> Plan {
     }
   }
 
-  // No return is in doubt if it has to be of some kind, to pass through an empty accumulator.
+  // No return is in doubt if it has to be of some kind, to pass through an empty accumulator. With
+  // a flag, it goes around those.
   claim if succeeds {
     every operation in result.operations {
       match operation {
-        :add(_) | :subtract(_) | :multiply(_) | :negate => not @doubtful_lines.has(:integer)
+        :add(_) | :subtract(_) | :multiply(_) | :negate =>
+          result.sets_flag or not @doubtful_lines.has(:integer)
         :append(_) => not @doubtful_lines.has(:list)
         :cons(_) | :prepend(_) => true
       }
@@ -170,11 +185,13 @@ fn Planner.plan(self, call: Call, route: [Leg], before: Facts) -> Plan {
 
   operations = operations_along(route)
 
-  // The loop applies the accumulator even to the value of a call that had nothing waiting for it,
-  // as in `0 + x`, and that mustn't fail.
+  // Without a flag, the loop applies the accumulator even to the value of a call that had nothing
+  // waiting for it, as in `0 + x`, and that mustn't fail.
+  var sets_flag = false
   for operation in operations {
     if operation.kind_of_returns() is some(kind) and @doubtful_lines.get(kind) is some(line) {
-      fail Obstacle.doubtful_return(line, kind)
+      if kind is :list or not @may_set_flag { fail Obstacle.doubtful_return(line, kind) }
+      sets_flag = true
     }
   }
 
@@ -196,7 +213,7 @@ fn Planner.plan(self, call: Call, route: [Leg], before: Facts) -> Plan {
     }
   }
 
-  Plan { operations, may_fail_sooner }
+  Plan { operations, may_fail_sooner, sets_flag }
 }
 
 // Where an argument shows a variable's kind, any other kind would have failed there anyway. That

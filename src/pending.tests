@@ -90,5 +90,25 @@ test "anything else keeps its frame" {
   expect decision("[]", "f(n - 1, x) ++ x ++ []") is :accumulate(_)
   expect decision("[]", "[] ++ (f(n - 1, x) ++ x)") == :keep_frame(:doubtful_return(1, :list))
   expect decision("[]", "(f(n - 1, x) ++ x) ++ []") == :keep_frame(:may_not_be_list(e("x")))
-  expect decision("x", "1 + f(n - 1, x)") == :keep_frame(:doubtful_return(1, :integer))
+}
+
+test "arithmetic accumulates whatever is returned, with a flag if that may be a list" {
+  base = each("x", "head(x)", "same(x)", "[]")
+  expect decision(base, "1 + f(n - 1, x)")
+    == :accumulate(Plan { operations: [:add(e("1"))], may_fail_sooner: false, sets_flag: true })
+  expect decision(base, "if x \{ return -f(0, x) }; a = f(n - 1, x); b = a; b") == sure([])
+  expect decision(base, "f(n - 1, x) + say(n)") is :keep_frame(:may_print(_))
+  expect decision(base, "f(n - 1, x) + spin(n)") is :keep_frame(:may_not_end(_))
+  expect decision(base, "print n; x + f(n - 1, x)")
+    == :keep_frame(:may_fail_before_printing(e("x")))
+}
+
+test "arithmetic still needs integers beside an accumulator for lists" {
+  kept = Decision.keep_frame(:doubtful_return(1, :integer))
+  expect decision("x", "if x \{ return n :: f(0, x) }; 1 + f(n - 1, x)") == kept
+  expect decision("x", "if x \{ return [n] ++ f(0, x) }; f(n - 1, x) + say(n)") == kept
+  expect decision("[]", "if x \{ return f(0, x) ++ [n] }; a = 1 + f(n - 1, x); a ++ []") == kept
+
+  // Here the list has a frame of its own, since it needs a list from every return.
+  expect decision("[]", "if x \{ return f(0, x) ++ [n] }; 1 + f(n - 1, x)") is :accumulate(_)
 }

@@ -302,6 +302,12 @@ test "accumulators give the loops that one would write by hand" {
     == `fn f(xs) { suffix = [] loop { if xs == [] { return suffix } suffix = [head(xs)] ++ suffix xs = tail(xs) } }`
   expect rewritten(`fn f(n, ys) { if n == 0 { return ys }; n :: f(n - 1, ys) }`)
     == `fn f(n, ys) { prefix = [] loop { if n == 0 { return reverse_onto(prefix, ys) } prefix = n :: prefix n = n - 1 } }`
+  expect rewritten(`fn f(a, b) { if b == 0 { return a }; 1 + f(a, b - 1) }`)
+    == `fn f(a, b) { sum = 0 waiting = 0 loop { if b == 0 { return if waiting { sum + a } else { a } } sum = sum + 1 waiting = 1 b = b - 1 } }`
+  expect rewritten(
+    `fn f(n, xs) { if n < 0 { return 1 }; if n == 0 { return head(xs) }; n * f(n - 1, xs) }`
+  )
+    == `fn f(n, xs) { product = 1 waiting = 0 loop { if n < 0 { return product } if n == 0 { value = head(xs) return if waiting { product * value } else { value } } product = product * n waiting = 1 n = n - 1 } }`
 }
 
 test "a second rewrite finds nothing to do" (seed: Int) {
