@@ -33,9 +33,9 @@ pub fn function(seed: Int, work: Work) -> Text {
 
   writer.add_work()
 
-  // An accumulator needs to know the kind of the return, and a loop hides that of its variables.
-  if work is :safe and writer.statements.contains("break") {
-    writer.value.add(if of_lists { " ++ []" } else { " + 0" })
+  // A suffix needs to know the kind of the return, and a loop hides that of its variables.
+  if work is :safe and of_lists and writer.statements.contains("break") {
+    writer.value.add(" ++ []")
   }
 
   start = "if n <= 0 \{ return {writer.other()} }; {writer.pick(["", "print n"])}"

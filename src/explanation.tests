@@ -1,6 +1,7 @@
 import ./checker
 import ./layers
 import ./samples
+import ./sums
 
 fn explained(text: Str, fit: Int? = none) -> Text {
   source = checker.read_program(text)
@@ -244,6 +245,19 @@ fn expect_updates_told(text: Str, fit: Int? = none) {
   }
 
   expect told.sorted() == printed.sorted()
+}
+
+test "a sum that may start from a list is explained as it's printed, fitted or not" (seed: Int) {
+  text = sums.program(seed)
+  source = checker.read_program(text)
+  for fit in [2, 3, 9] {
+    translation = translator.translate(source, fit)
+    explanation = explain(source, translation)
+    expect_frames_told(explanation, translation)
+    expect_updates_told(text, fit)
+    expect_temporaries_explained(text, fit)
+    expect explanation.contains("prefix = ") or not explanation.contains("an integer from every")
+  }
 }
 
 const punctuation = ascii_set_where(c => c is not 'a'..='z' | '0'..='9' | '_')

@@ -5,6 +5,7 @@ import ./machine
 import ./mazes
 import ./model
 import ./samples
+import ./sums
 import ./translator { Translation, translate }
 
 // A program, its plain rewrite, and the one that fits in `limit` calls.
@@ -48,6 +49,10 @@ test "so do the other random programs, beneath a chain of callers" (seed: Int) {
   ] {
     for_each_limit("{text} {callers}", versions => versions.expect_same_runs(["main()", "outer()"]))
   }
+}
+
+test "so do sums that may start from a list" (seed: Int) {
+  for_each_limit(sums.program(seed), versions => versions.expect_same_runs(sums.starts))
 }
 
 test "the layered programs are deep, mostly return, and use every kind of accumulator" {
@@ -165,6 +170,8 @@ test "another call is a jump only if it's final, and no accumulator is waiting" 
     ("x = g(n); k = 2; x", 1),
     ("if n \{ 1 + f(n - 1) } else \{ g(n) }", 1),
     ("if n \{ n :: f(n - 1) } else \{ g(n) }", 1),
+    ("if n \{ 1 + f(n - 1) } else \{ head(g(n)) }", 1),
+    ("if n < 0 \{ [] } else if n \{ 1 + f(n - 1) } else \{ g(n) }", 1),
   )
 
   expect loop_for(body).count("# Back from g") == frames

@@ -7,6 +7,7 @@ import ./mazes
 import ./parser
 import ./printer
 import ./samples
+import ./sums
 import ./syntax { Expr, Function, Statement }
 import ./translator
 
@@ -186,6 +187,16 @@ test "a large group's frames hold only what the printed program may read" (seed:
 test "the shared loop's frames hold only what it may read" (seed: Int) {
   source = layers.program(seed)
   for fit in 2..=4 {
+    expect (source, frames_in(source, fit).filter(frame => frame.contains("?"))) == (source, [])
+  }
+}
+
+test "a frame holds a sum's flag only if it may be read" (seed: Int) {
+  expect frames_in(`fn f(n, x) { if n { f(0, x) + f(n - 1, x) } else { x } }`) == ["n sum"]
+  expect frames_in(`fn f(n, x) { if n == 1 { return -f(0, x) }; if n { f(0, x) }; x }`)
+    == ["product waiting"]
+  source = sums.program(seed)
+  for fit in [2, 9] {
     expect (source, frames_in(source, fit).filter(frame => frame.contains("?"))) == (source, [])
   }
 }

@@ -7,6 +7,7 @@ import ./machine
 import ./mazes
 import ./model
 import ./samples
+import ./sums
 
 // Only an accumulator may change which error a failing run ends with.
 fn expect_same_runs(text: Str, starts: [Str]) {
@@ -208,6 +209,41 @@ test "the way that a value takes to its return never costs a frame" (
     if work is :nothing {
       expect explanation.explain(source, translate(source)).contains("Jump: ")
     }
+  }
+}
+
+test "a sum that may start from a list returns and fails as the original does" (seed: Int) {
+  for offset in 0..5 {
+    expect_same_runs(sums.program(seed +% offset), sums.starts.map(start => start[..]))
+  }
+}
+
+test "those sums mostly have a flag, and return lists, return integers and fail" {
+  sources = List.filled_by(100, seed => checker.read_program(sums.program(seed)))
+  flagged = sources.filter(source => translate(source).text.contains("if waiting"))
+  expect flagged.size > 60
+  expect flagged.count(source => translate(source).text.contains("stack = ")) > 20
+  endings = flagged.filter_map(source => samples.observe(source, "f0(1, [5])")?.last())
+  expect endings.count(ending => ending.starts_with("=> [")) > 5
+  expect endings.count(ending => ending.starts_with("=> ") and not ending.contains("[")) > 5
+  expect endings.count(ending => ending.starts_with("error")) > 5
+}
+
+test "arithmetic that adds up to nothing still fails on a list" {
+  work = each("R + 0", "R * 1", "--R", "R + 1 - 1", "R * 0", "if n == 1 \{ R + 1 } else \{ R - 1 }")
+  source = "fn f(n, x) \{ if n == 0 \{ return x }; {work.replace("R", "f(n - 1, x)")} }"
+  expect_same_runs(source, ["f(0, [7])", "f(1, [7])", "f(2, [7])", "f(2, [])", "f(2, 7)"])
+  expect frame_count(source) == 0
+}
+
+// The spare steps are for the calls that enter the loop, and those in the last return.
+test "whatever a sum starts from, it saves no frame, and takes a turn for each call" (seed: Int) {
+  text = sums.program(seed, only_jumps: true)
+  expect (text, frame_count(text)) == (text, 0)
+  for fit in [2, 3, 9] {
+    program = translate(checker.read_program(text), fit).program
+    expect (text, fit, samples.observe(program, "f0(200, 5)", steps: 215) is none)
+      == (text, fit, false)
   }
 }
 
