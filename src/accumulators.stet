@@ -137,6 +137,18 @@ fn with_arguments(call: Call, extra: List<Expr>) -> Expr {
 
 // The updates, and then the flag's, if the plan has one.
 fn Rewriter.flagged_updates(self, plan: Plan) -> List<Statement> {
+  claim every world: World, r: Thing {
+    if plan.sets_flag
+        and may_flag(@variables, plan.operations, world, r)
+        and every operation in plan.operations { may_go_first(operation, @variables, world) } {
+      stand_in_flagged(@variables, plan.operations, result, world, r)
+    }
+  } by {
+    flag_follows(@variables, plan.operations, result[..result.size - 1], world, r)
+  }
+
+  claim if not plan.sets_flag { result == @updates_for(plan.operations) }
+
   updates = @updates_for(plan.operations)
   if plan.sets_flag { updates + [assignment(@variables[:waiting], integer(1))] } else { updates }
 }
@@ -144,6 +156,22 @@ fn Rewriter.flagged_updates(self, plan: Plan) -> List<Statement> {
 // The answer, if anything waits for `value`. A number needs no test, since the accumulators are
 // empty until the flag is set.
 fn Rewriter.flagged_answer(self, value: Expr) -> Expr {
+  claim every world: World {
+    if @variables.has(:waiting)
+        and is_flag_true(@variables, world)
+        and are_ready(@variables, world) {
+      spec r = value_of(value, world)
+      if not (r is some(:integer(_)) and @variables.has(:suffix)) {
+        value_of(result, world) == completed_if_flagged(@variables, r, world)
+          and evaluate(result, world).lines == evaluate(value, world).lines
+          and (evaluate(result, world).ending is :runs_on)
+            == (evaluate(value, world).ending is :runs_on)
+      }
+    }
+  }
+
+  claim if not @variables.has(:waiting) { result == @answer(value) }
+
   answer = @answer(value)
   flag = @variables.get(:waiting) else return answer
   if value is :number(_) { answer } else { :apply(:choose, [:variable(flag), answer, copy value]) }
@@ -350,10 +378,66 @@ spec fn stand_in(
   }
 }
 
+spec fn is_flagged(variables: Map<Role, Text>, world: World) -> Bool {
+  variables.get(:waiting) is some(name) and world.get(name).holds()
+}
+
+// What a member has to return in place of r, in a group that has a flag.
+spec fn completed_if_flagged(variables: Map<Role, Text>, r: Thing?, world: World) -> Thing? {
+  if is_flagged(variables, world) { completed(variables, r, world) } else { r }
+}
+
+spec fn are_empty(variables: Map<Role, Text>, world: World) -> Bool {
+  every role, name in variables { value_of(role.empty(), world) == some(world.get(name)) }
+}
+
+// Until the flag is set, the accumulators are empty.
+spec fn is_flag_true(variables: Map<Role, Text>, world: World) -> Bool {
+  is_flagged(variables, world) or are_empty(variables, world)
+}
+
+// The planner asks for a flag only if there's arithmetic, and for a suffix only if r is a list.
+spec fn may_flag(
+  variables: Map<Role, Text>,
+  operations: [Operation],
+  world: World,
+  r: Thing,
+) -> Bool {
+  are_ready(variables, world)
+    and is_flag_true(variables, world)
+    and pending.has_arithmetic(operations)
+    and (r is :list(_) or not variables.has(:suffix))
+}
+
+// Like `stand_in`, for updates that set the flag. Here r may be a list.
+spec fn stand_in_flagged(
+  variables: Map<Role, Text>,
+  operations: [Operation],
+  updates: [Statement],
+  world: World,
+  r: Thing,
+) -> Bool {
+  spec expected = completed_if_flagged(variables, pending.all_done_to(operations, r, world), world)
+  if after(updates, world) is some(later) {
+    completed_if_flagged(variables, r, later) == expected
+      and are_ready(variables, later)
+      and is_flagged(variables, later)
+      and only_accumulators_differ(variables, world, later)
+  } else {
+    expected is none and any operation in operations { not operation.cannot_fail(world) }
+  }
+}
+
 // Empty accumulators are ready, and leave alone any value of the kind that the planner asked for.
 pub proof fn empty_ones_change_nothing(variables: Map<Role, Text>, r: Thing, world: World) {
-  require every role, name in variables { value_of(role.empty(), world) == some(world.get(name)) }
+  require are_empty(variables, world)
   require r is :integer(_) or not (variables.has(:sum) or variables.has(:product))
   require r is :list(_) or not variables.has(:suffix)
   claim are_ready(variables, world) and completed(variables, r, world) == some(r)
+}
+
+// With a flag, they leave any value alone. So a call that nothing waits for may return a list.
+pub proof fn empty_ones_are_not_flagged(variables: Map<Role, Text>, r: Thing, world: World) {
+  require are_empty(variables, world)
+  claim are_ready(variables, world) and completed_if_flagged(variables, r, world) == some(r)
 }

@@ -59,6 +59,10 @@ pub spec fn Operation.appends_integer(self, world: World) -> Bool {
   self is :append(e) and value_of(e, world) is some(:integer(_))
 }
 
+pub spec fn has_arithmetic(operations: [Operation]) -> Bool {
+  any operation in operations { operation is :add(_) | :subtract(_) | :multiply(_) | :negate }
+}
+
 // Whether `outcome` comes of doing just these operations to r.
 spec fn stand_for(operations: [Operation], outcome: Outcome, world: World, r: Thing) -> Bool {
   outcome.value() == all_done_to(operations, r, world)
@@ -181,6 +185,11 @@ fn Planner.plan(self, call: Call, route: [Leg], before: Facts) -> Plan {
         :cons(_) | :prepend(_) => true
       }
     }
+  }
+
+  // Only arithmetic sets a flag, and only in a group that may return a list.
+  claim if succeeds and result.sets_flag {
+    has_arithmetic(result.operations) and @doubtful_lines.has(:integer)
   }
 
   operations = operations_along(route)

@@ -85,3 +85,49 @@ proof fn updates_add_up(
     }
   }
 }
+
+proof fn after_one_more(assignments: [Statement], last: Statement, world: World) {
+  decreases assignments.size
+  claim after(assignments + [last], world)
+    == if after(assignments, world) is some(later) { after([last], later) } else { none }
+
+  if assignments.first() is some(first)
+      and first.action is :assign([name], [value])
+      and value_of(value, world) is some(thing) {
+    prove (assignments + [last])[1..] == assignments[1..] + [last]
+    after_one_more(assignments[1..], last, world.set(name, thing))
+  }
+}
+
+// Arithmetic gives an integer or fails, so it doesn't matter whether the flag was set before.
+proof fn flag_follows(
+  variables: Map<Role, Text>,
+  operations: [Operation],
+  updates: [Statement],
+  world: World,
+  r: Thing,
+) {
+  require are_distinct(variables), may_flag(variables, operations, world, r)
+  require variables.has(:waiting)
+  require every operation in operations { may_go_first(operation, variables, world) }
+  require stand_in(variables, operations, updates, world, r)
+
+  spec flag = variables[:waiting]
+  spec last = assignment(flag, integer(1))
+  claim stand_in_flagged(variables, operations, updates + [last], world, r)
+
+  after_one_more(updates, last, world)
+  pending.keeps_kind(operations, r, world)
+  spec done = pending.all_done_to(operations, r, world)
+  prove completed_if_flagged(variables, done, world) == completed(variables, done, world)
+  if after(updates, world) is some(later) {
+    spec flagged = later.set(flag, :integer(1))
+    prove after([last], later) == some(flagged)
+    prove completed(variables, r, flagged) == completed(variables, r, later)
+    prove every expr: Expr {
+      if ignores(expr, variables) { evaluate(expr, later) == evaluate(expr, flagged) }
+    } by {
+      meaning.unread_variable_is_ignored(expr, later, flag, :integer(1))
+    }
+  }
+}

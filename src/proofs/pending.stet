@@ -113,6 +113,17 @@ pub proof fn same_work(operations: [Operation], a: World, b: World, r: Thing) {
   }
 }
 
+pub proof fn keeps_kind(operations: [Operation], r: Thing, world: World) {
+  require every operation in operations { not operation.appends_integer(world) }
+  decreases operations.size
+  claim if all_done_to(operations, r, world) is some(thing) {
+    (thing is :integer(_)) == (r is :integer(_))
+      and if has_arithmetic(operations) { r is :integer(_) }
+  }
+
+  if operations.size > 0 { keeps_kind(operations[1..], r, world) }
+}
+
 spec fn give_quietly(arguments: [Expr], world: World) -> Bool {
   spec outcome = meaning.evaluate_all(arguments, world)
   outcome.lines.is_empty() and outcome.value() is not none
