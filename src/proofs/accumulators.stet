@@ -94,7 +94,6 @@ proof fn after_one_more(assignments: [Statement], last: Statement, world: World)
   if assignments.first() is some(first)
       and first.action is :assign([name], [value])
       and value_of(value, world) is some(thing) {
-    prove (assignments + [last])[1..] == assignments[1..] + [last]
     after_one_more(assignments[1..], last, world.set(name, thing))
   }
 }
