@@ -20,6 +20,20 @@ fn main() { [total(upto(1, 1000000)), nest(500000) == nest(500000)] }
 END
 expect_value deep.rec "[500000500000, 1]"
 
+# A sum that starts from a parameter takes a turn for each call, and builds no list of frames.
+echo "fn add(a, b) { if b == 0 { a } else { 1 + add(a, b - 1) } }" > add.rec
+test "$("$PROGRAM" run add.rec 'add(5, 10000000)' --rewritten --stack 1 --steps 10000002)" = "=> 10000005"
+test "$("$PROGRAM" rewrite add.rec | grep -c '\[')" = 0
+
+# So does one that goes round a group of 2,000 functions, fitted or not.
+for i in $(seq 0 1999); do
+  echo "fn f$i(n, xs) { if n == 0 { head(xs) } else { f$(((i + 1999) % 2000))(n - 1, xs) + 1 } }"
+done > sums.rec
+echo "fn main() { f0(1000000, [5]) }" >> sums.rec
+for option in --rewritten "--fit 2"; do
+  test "$(timeout 30 "$PROGRAM" run sums.rec $option --steps 1000010)" = "=> 1000005"
+done
+
 # A walk that takes linear time as it's written still does once it's rewritten.
 cat > keys.rec <<'END'
 fn keys(tree) {
@@ -56,6 +70,8 @@ expect_value relay.rec "[7, 0]"
 # Work that waits for a call, in 50,000 statements.
 echo "fn f(n) { if n == 0 { return 0 }; x = f(n - 1); $(repeat 50000 'x = x + 1;') x } fn main() { f(2) }" > work.rec
 expect_value work.rec 100000
+echo "fn f(n, a) { if n == 0 { return a }; x = f(n - 1, a); $(repeat 50000 'x = x + 1;') x } fn main() { f(2, 5) }" > work.rec
+expect_value work.rec 100005
 
 # Code that's nested almost as deeply as it may be.
 echo "fn f(n) { if n < 1 { return 0 }; $(repeat 1980 'f(') n - 1 $(repeat 1980 ')') } fn main() { f(1) }" > calls.rec
