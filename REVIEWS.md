@@ -56,3 +56,64 @@ The owner has accepted these already. This is what they can cost:
   with a parameter as the base case.
 - **An endless run may fail.** For `fn f(n) { f(n + 1) + 1 / n }`, the rewritten `f(0)` fails at once.
 - **The nesting limit.** A plain row of 2,001 `else if` cases is refused, with a clear message.
+
+## 2027-01-09, a second look, at 777dedb
+
+No wrong value, lost line, panic or leftover recursion was found. There's one small new bug, in the
+explanation. The code hasn't changed since the review above, so its bug and questions are still open.
+
+**Tried,** where that review didn't look.
+
+- 49,000 random programs, against a build of 55b0aef, from before the last ticket. Every group that the
+  ticket says to leave alone was rewritten and explained as before, and every other reason for a frame
+  stood. About 6,000 groups lost the old reason, and about 300 rightly kept it for their lists.
+- The same programs at every N from 2 to their depth, 96,000 fits in all. `depth` and its ties, which
+  functions change and which calls stay real were worked out separately. Each explanation was checked
+  for missing calls and temporaries, and its frames against the shared loop. Each fit that changed
+  anything was run under `compare`, and each plain rewrite was rewritten again.
+- 5,000 of them with mixed line ends, comments and a byte order mark. The examples, cut short at every
+  character, and with a token or two changed, for 36,000 runs of `compare`.
+- Links, a folder, a pipe, closed input, a full output device, and the edges of the options and of 64 bits.
+- 20,000 recursive functions, 20,000 parameters, 5,000 guards, 3,000 inner loops, a million digits, and
+  a list nested 3 million deep. Each took under 4 s.
+- A sum through two functions and their helpers stayed under 16 MB for 20 million calls, plain and
+  with `--fit` 2, 3 and 4.
+
+### Bug: a conditional is said to be on a line that has none (small)
+
+    fn mirror(t) {
+      [left, key, right] = t
+      [
+        if right { mirror(right) } else { [] },
+        key,
+        if left { mirror(left) } else { [] },
+      ]
+    }
+
+- **Right:** the frame for `mirror(left)` saves t1, the value of the conditional at line 4. Rule 8 of
+  NOTES.md says that every temporary is explained, and the line is all that tells the reader which
+  conditional is meant.
+- **Seen:** `explain` says `Here t1 is the value of a conditional at line 3.`, and `rewrite` prints
+  `# After the if at line 3.` Line 3 is just `[`. The calls' own lines, 4 and 6, are right, and so is the
+  value. With two such conditionals on separate lines before a third call, t1 and t2 get the very same
+  words, and can't be told apart.
+
+### For the owner to decide
+
+These aren't counted as bugs.
+
+1. **`--steps` doesn't stop a run whose numbers keep growing.** README.md says that it "stops a run
+   that may never end", but a step may take any time and memory. Type `*` for `%`, as in
+   `fn gcd(a, b) { if b == 0 { a } else { gcd(b, a * b) } }`. Then `run` of `gcd(18, 12)` with
+   `--steps 100` had taken 4 GB when it was stopped after 90 s.
+2. **The accepted slow product holds up `--steps` too.** With README.md's own `factorial`, `run` of
+   `factorial(-1)` with `--steps 1000000` stops in 0.1 s. `compare` with the same limit takes 112 s.
+3. **A line that starts with a minus sign silently drops the line before it.** If a function ends with
+   `head(xs)`, and then `- total(tail(xs))` on the next line, `total([5, 2])` gives 0, where the same on
+   one line gives 3. `compare` says that the versions agree. It follows from "statements end with the
+   line", but nothing warns that a value was thrown away.
+4. **A long list before a recursive call is costly to rewrite,** even without `--fit`. For
+   `fn f(n) { if n == 0 { [] } else { [[0, n], …, [7999, n], f(n - 1)] } }`, which is 86 KB, `rewrite`
+   took 16 s and 3 GB to print 370 KB. With 1,000 items it took 0.1 s.
+
+README.md's sample of a fitted `parse` is out of date: it shows step 34, and `--fit 4` prints 32.
