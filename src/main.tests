@@ -50,6 +50,44 @@ test "bad input exits with 2" with scenarios {
   })
 }
 
+test "a line that starts with a minus sign doesn't drop the line before it" with scenarios {
+  total = """
+    fn total(xs) \{
+      if xs == [] \{ return 0 }
+      head(xs)
+        - total(tail(xs))
+    }
+    """
+
+  signs = """
+    fn after(a) \{
+      a -
+        1
+    }
+    fn touching(a) \{
+      x = a
+      -x
+    }
+    fn first(a) \{
+      - a
+    }
+    fn bracketed(a) \{
+      x = a
+      (x
+        - 2)
+    }
+    fn main() \{ [after(5), touching(6), first(7), bracketed(5)] }
+    """
+
+  with_tool(() => {
+    expect run_command("run -", input: signs) == CommandResult { stdout: "=> [4, -6, -7, 3]\n" }
+    expect run_command("run - 'total([5, 2])'", input: total) == refusal(
+      2,
+      "-:4: this minus sign would start a new statement. To subtract, move it to the end of the line before. To negate, remove the space after it",
+    )
+  })
+}
+
 test "what rewrite prints can be run on a shallow stack" with scenarios {
   with_tool(() => {
     expected = CommandResult { stdout: "{tour_lines}=> 500500\n" }
