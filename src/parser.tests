@@ -1,3 +1,5 @@
+import ./printer
+
 fn mistake_in(text: Str) -> Text {
   _ = parse(text) catch mistake { return "{mistake.line}: {mistake.message}" }
   "none"
@@ -28,6 +30,46 @@ test "an expression by itself may have a line end after it, but nothing more" {
 test "a function returns the expression that it ends with" {
   expect parse(`fn f(n) { n; if n { 1 } else if 2 { 3 } }`)
     == parse(`fn f(n) { n; if n { return 1 } else { if 2 { return 3 } } }`)
+}
+
+// The program in its one layout, or none if it's refused.
+fn read_as(text: Str) -> Text? {
+  printer.program_text(parse(text) catch _ { return none })
+}
+
+// In these, E is the expression that's broken.
+const places: List<Text> = [
+  "E",
+  "x = E; x",
+  "x, y = 1, E",
+  "[x] = E",
+  "print E",
+  "return E",
+  "x = 1; E",
+  "x = if a \{ 1 } else \{ 2 } * E",
+  "x = if a \{ E } else \{ 2 }",
+  "if E \{ 1 }",
+  "if a \{ 1 } else \{ E }",
+  "while a \{ E }",
+  "loop \{ if a \{ x = E } }",
+  "[1, E]",
+  "f(E)",
+]
+
+test "a line that's broken beside any operator is refused, or means what it did" {
+  place = each(places)
+  for operator in Operator.all.filter(operator => operator.form is :left | :right | :comparison) {
+    for right in [" b", "\tb", "  (b)", " -b", " f(b) + 1"] {
+      whole = read_as("fn f(a) \{ {place.replace("E", "a {operator.spelling}{right}")} }")
+      expect whole is not none
+      for gap in ["\n", "\r\n  ", "\r\t", " # why\n\n"] {
+        for broken in ["a{gap}{operator.spelling}{right}", "a {operator.spelling}{gap}{right}"] {
+          text = "fn f(a) \{ {place.replace("E", broken)} }"
+          expect (text, (read_as(text) else whole)) == (text, whole)
+        }
+      }
+    }
+  }
 }
 
 test "a list at the start of a statement may be a pattern or a value" {
