@@ -16,6 +16,7 @@
 11. A sum that starts from my own value, such as
     `fn add(a, b) { if b == 0 { a } else { 1 + add(a, b - 1) } }`, runs in the same small memory,
     however many calls the original makes.
+12. Whatever isn't refused has a rewrite that reads back, and gives the same values and lines.
 
 ## Other rules
 

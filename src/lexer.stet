@@ -3,7 +3,14 @@ import scan
 import ./syntax { Mistake }
 
 pub type TokenKind = name | keyword | digits | symbol | line_end | end
-pub data Token { kind: TokenKind, text: Text, line: Int, column: Int }
+
+pub data Token {
+  kind: TokenKind,
+  text: Text,
+  line: Int,
+  column: Int,
+  is_spaced_symbol: Bool = false,  // A space or a tab comes straight after it.
+}
 
 const keywords: List<Text> = [
   "fn", "if", "else", "while", "loop", "break", "continue", "return", "print", "and", "or", "not",
@@ -68,7 +75,8 @@ pub fn tokens(text: Str) -> List<Token> {
       _ = input.eat(symbol)
       if symbol is "(" | "[" { open_brackets += 1 }
       if symbol is ")" | "]" { open_brackets -= 1 }
-      found.push(Token { kind: :symbol, text: symbol, line, column })
+      is_spaced_symbol = input.peek_byte() is some(after) and blanks.has(after)
+      found.push(Token { kind: :symbol, text: symbol, line, column, is_spaced_symbol })
     }
   }
 

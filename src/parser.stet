@@ -7,6 +7,8 @@ import ./syntax { Action, Call, Expr, Function, Mistake, Operator, Program, Site
 pub const max_nesting = 2_000
 pub const too_deep = "the code is nested more than 2,000 levels deep"
 
+const stray_minus = "this minus sign would start a new statement. To subtract, move it to the end of the line before. To negate, remove the space after it"
+
 type Parser {
   tokens: List<Token>,
   at: Int = 0,
@@ -123,9 +125,18 @@ fn Parser.block(edit self) -> List<Statement> {
     while @eat("\n") or @eat(";") {}
     if @eat("}") { return statements }
     if @peek().kind is :end or @peek().text == "fn" { fail @expected("'}'") }
+    if not statements.is_empty() and @looks_like_subtraction() {
+      fail Mistake { line: @peek().line, message: stray_minus }
+    }
+
     statements.push(@statement())
     if not @is_at_statement_end() { fail @expected("the end of the statement") }
   }
+}
+
+// Whether the statement here seems to carry on the line before, whose value would then be dropped.
+fn Parser.looks_like_subtraction(self) -> Bool {
+  @tokens[@at - 1].kind is :line_end and @peek().text == "-" and @peek().is_spaced_symbol
 }
 
 fn Parser.is_at_statement_end(self) -> Bool { @peek().text is "\n" | ";" | "}" | "" }

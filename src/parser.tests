@@ -72,6 +72,16 @@ test "a line that's broken beside any operator is refused, or means what it did"
   }
 }
 
+test "a minus sign and a blank can't start a line, unless they start a block too" {
+  for body in ["a\n- b", "a;\n\t-\tb", "if a \{ 1 }\n- b", "loop \{ a\n- b }", "a\n- \nb"] {
+    expect mistake_in("fn f() \{\n{body} }") == "3: {stray_minus}"
+  }
+
+  for body in ["- b", ";\n- b", "a; - b", "a\n-b", "a\n-\nb", "a\n-#\nb", "a; if a \{\n- b }"] {
+    expect (body, mistake_in("fn f() \{\n{body} }")) == (body, "none")
+  }
+}
+
 test "a list at the start of a statement may be a pattern or a value" {
   expect parse(`fn f(a) { [a, b] = a; [a, b] }`).functions[0].body
       .map(statement => statement.action)
