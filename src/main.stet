@@ -70,6 +70,9 @@ const versions_differ: u8 = 3
 // Ends the command with a message.
 type Failure { exit_code: u8, message: Text }
 
+// Every run has a limit that stops an endless recursion. No step makes more than one call.
+claim before machine.run(_, _, limits, _) { limits.stack is not none or limits.steps is not none }
+
 fn main() -> u8 {
   // A script can tell the verdict from the exit code. These numbers are README.md's.
   claim every comparison.verdict(_, _) returned verdict {
