@@ -67,8 +67,8 @@
 - A rewritten program copies each list item at most one extra time. That's why it says
   `if suffix { xs ++ suffix } else { xs }`, unless xs is written out in brackets.
 - An error in a rewritten run gives a line of the rewritten text.
-- A step is a call or a turn of a loop, so the two versions use different numbers of them. Without
-  `--steps` or `--stack`, only memory limits a run.
+- A step is a call or a turn of a loop, so the two versions use different numbers of them.
+- Only the default stack's message says how to allow more calls. One that I set with `--stack` doesn't.
 
 ## Depth, and fitting a stack
 

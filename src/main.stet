@@ -28,7 +28,7 @@ data Options {
 data RunOptions {
   rewritten: Bool,  // run the rewritten program
   fit: Fit?,        // run a rewrite that needs at most N calls at once
-  stack: Count?,    // allow at most N calls at once
+  stack: Count?,    // allow at most N calls at once (10,000,000 without this or --steps)
   steps: Count?,    // stop after N calls and turns of loops
 }
 
@@ -62,6 +62,8 @@ Command is cli.Cli
 Options is cli.Cli { fit as "--fit N" }
 RunOptions is cli.Cli { fit as "--fit N" }
 CompareOptions is cli.Cli { fit as "--fit N" }
+
+const default_stack = 10_000_000
 
 const run_stopped: u8 = 1
 const bad_input: u8 = 2
@@ -149,8 +151,24 @@ fn start_of(call: Text?, program: Program) -> Expr {
   }
 }
 
+// Either option replaces the default.
+fn or_default(given: Limits) -> Limits {
+  if given == Limits {} { Limits { stack: default_stack } } else { given }
+}
+
+fn filled_default_stack(outcome: Outcome, given: Limits) -> Bool {
+  outcome.ending is :stack_full and given.stack is none
+}
+
 fn run(program: Program, start: Expr, limits: Limits) {
-  outcome = machine.run(program, start, limits, line => Console.print(line))
+  outcome = machine.run(program, start, or_default(limits), line => Console.print(line))
+  if filled_default_stack(outcome, limits) {
+    fail Failure {
+      exit_code: run_stopped,
+      message: "{ending_text(outcome)}. To allow more than {default_stack.with_commas()} calls at once, give --stack N or --steps N",
+    }
+  }
+
   :returned(returned) = outcome.ending
     else fail Failure { exit_code: run_stopped, message: ending_text(outcome) }
   Console.print("=> {returned.text()}")
@@ -175,8 +193,18 @@ fn compare(source: Program, start: Expr, fit: Fit?, limits: Limits) {
   }
 
   translation = translate(source, fit)
-  original = comparison.record(source, start, limits)
-  report_verdict(original, comparison.record(translation.program, start, limits))
+  original = comparison.record(source, start, or_default(limits))
+
+  // The rewrite of an endless recursion is an endless loop, which no stack would stop.
+  if filled_default_stack(original.outcome, limits) {
+    Console.print("original:  {summary(original)}")
+    fail Failure {
+      exit_code: run_stopped,
+      message: "no verdict, since the original ran out of call stack. To allow more than {default_stack.with_commas()} calls at once, give --steps N",
+    }
+  }
+
+  report_verdict(original, comparison.record(translation.program, start, or_default(limits)))
 }
 
 fn report_verdict(original: Run, rewritten: Run) {

@@ -18,3 +18,12 @@ expect_stop "stack.*--stack N" run factorial.rec 'factorial(-1)'
 test ! -s out
 expect_stop "no verdict.*--steps N" compare factorial.rec 'factorial(-1)'
 test "$(cat out)" = "original:  call depth 10000000, printed 0 lines, ran out of call stack"
+
+# That allows 10,000,000 calls exactly, and either option replaces it.
+echo "fn count(n) { if n == 1 { 1 } else { 1 + count(n - 1) } }" > count.rec
+test "$("$PROGRAM" run count.rec 'count(10000000)')" = "=> 10000000"
+expect_stop stack run count.rec 'count(10000001)'
+for option in --stack --steps; do
+  test "$("$PROGRAM" run count.rec 'count(10000001)' $option 10000001)" = "=> 10000001"
+done
+"$PROGRAM" compare count.rec 'count(10000001)' --steps 10000002 > out
