@@ -27,3 +27,18 @@ for option in --stack --steps; do
   test "$("$PROGRAM" run count.rec 'count(10000001)' $option 10000001)" = "=> 10000001"
 done
 "$PROGRAM" compare count.rec 'count(10000001)' --steps 10000002 > out
+
+# Values that keep growing run out of steps, in either version.
+cat > growing.rec <<'END'
+fn gcd(a, b) { if b == 0 { a } else { gcd(b, a * b) } }
+fn double(xs) { double(xs ++ xs) }
+END
+for steps in 100 1000000; do
+  for call in 'gcd(18, 12)' 'double([1])'; do
+    expect_stop "ran out of steps" run growing.rec "$call" --steps $steps
+    expect_stop "ran out of steps" run growing.rec "$call" --steps $steps --rewritten
+  done
+done
+expect_stop "no verdict" compare factorial.rec 'factorial(-1)' --steps 1000000
+test "$(cat out)" = "original:  call depth 1000000, printed 0 lines, ran out of steps
+rewritten: call depth 1, printed 0 lines, ran out of steps"
