@@ -1,6 +1,7 @@
 import ./checker
 import ./model
 import ./samples
+import ./syntax { Operator }
 
 // The printed lines and then the ending, with bars between them.
 fn transcript(source: Str, start: Str, limits: Limits = Limits {}) -> Text {
@@ -79,4 +80,46 @@ test "random programs mostly end within those steps, and many succeed and many f
   expect endings.count(ending => ending.contains("at depth")) > 100
   expect endings.count(ending => ending.contains("needs")) > 30
   expect endings.count(ending => ending.contains("out of steps")) < 20
+}
+
+// Checks that main() needs as many steps as the model says, unless it fails.
+fn expect_steps_as_modeled(source: Str) {
+  program = checker.read_program(source)
+  work = model.work_of(program) else return
+  (enough, too_few) = (work.most_steps, work.fewest_steps - 1)
+  expect (source, samples.observe(program, steps: enough) is none) == (source, false)
+  expect (source, samples.observe(program, steps: too_few) is none) == (source, true)
+}
+
+test "a run with small values takes a step for each call and each turn" (seed: Int) {
+  source = samples.program(seed)
+  if samples.observe(checker.read_program(source), steps: 2_000) is not none {
+    expect_steps_as_modeled(source)
+  }
+}
+
+// A function that returns 10^n - 1, which has n digits, and one that returns a list of n items.
+const builders = """
+  fn power(n) \{ if n == 0 \{ return 1 }; half = power(n / 2); half * half * (1 + n % 2 * 9) }
+  fn nines(n) \{ power(n - 1) * 9 + (power(n - 1) - 1) }
+  fn items(n) \{ if n == 0 \{ return [] }; half = items(n / 2); (if n % 2 \{ [0] } else \{ [] }) ++ half ++ half }
+  """
+
+test "no operator outruns the steps on large values, or costs any on smaller ones" {
+  set_time_limit(120s)
+  operator = each(Operator.all)
+  applied = match operator.form {
+    :left | :right | :comparison => "a {operator.spelling} b"
+    :prefix => "{operator.spelling} a"
+    :builtin(arity) => "{operator.spelling}({["a", "b"][..arity].join(", ")})"
+    :special => if operator is :list { "[a, b]" } else { "if a \{ b } else \{ a }" }
+  }
+
+  for builder in ["nines", "-nines", "items"] {
+    for (left, right) in [(9_999, 1), (9_998, 1), (5_000, 9_999), (30_000, 2), (2, 30_000)] {
+      expect_steps_as_modeled(
+        "{builders} fn main() \{ a = {builder}({left}); b = {builder}({right}); x = {applied} }"
+      )
+    }
+  }
 }

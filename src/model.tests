@@ -12,7 +12,35 @@ type Stuck {}
 // As in Lisp, `++` and `reverse_onto` copy the left operand and share the right one.
 // A search is the reads of `step` from one assignment or call to the next, so in a rewritten loop
 // it's the tests that are made to reach a state, however those are laid out.
-pub data Work { made: Int = 0, copied: Int = 0, longest_search: Int = 0 }
+// The machine only estimates an integer's digits, to within 1%, so a run's steps are a range.
+pub data Work {
+  made: Int = 0,
+  copied: Int = 0,
+  longest_search: Int = 0,
+  fewest_steps: Int = 0,
+  most_steps: Int = 0,
+}
+
+fn Work.add_steps(edit self, count: Int) {
+  @fewest_steps += count
+  @most_steps += count
+}
+
+// A step for each digit that's read from a large integer, or item that's copied into a long list.
+fn Work.add_steps_for(edit self, operator: Operator, things: [Thing]) {
+  if operator is :append | :reverse_onto {
+    if things is [:list(left), :list(right)] and left.size + right.size >= 10_000 {
+      @add_steps(left.size)
+    }
+  } else if operator is not :list | :cons | :invert | :is_list {
+    for thing in things {
+      :integer(n) = thing else continue
+      digits = n.abs().decimal().size
+      if digits >= 10_000 { @most_steps += digits }
+      if digits >= 10_100 { @fewest_steps += digits - digits / 100 }
+    }
+  }
+}
 
 type Model { program: Program, lines: List<Text> = [], work: Work = Work {}, search: Int = 0 }
 
@@ -57,6 +85,7 @@ fn Model.call(edit self, name: Str, arguments: [Thing]) -> Thing {
   var variables = Variables()
   bind(edit variables, function.parameters, arguments)
   @search = 0
+  @work.add_steps(1)
   if @block(function.body, edit variables) is :returned(thing) { thing } else { bit(false) }
 }
 
@@ -84,6 +113,7 @@ fn Model.block(edit self, block: [Statement], edit variables: Variables) -> Cont
       }
       :repeat(condition, body) => loop {
         if condition is some(tested) and not @eval(tested, variables).holds() { break }
+        @work.add_steps(1)
         control = @block(body, edit variables)
         if control is :broke { break }
         if control is :returned(_) { return control }
@@ -115,6 +145,7 @@ fn Model.eval(edit self, expr: Expr, variables: Variables) -> Thing {
     }
     :apply(operator, operands) => {
       things = @all(operands, variables)
+      @work.add_steps_for(operator, things)
       match operator {
         :list => @work.made += things.size
         :cons => @work.made += 1
