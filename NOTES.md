@@ -17,6 +17,7 @@
     `fn add(a, b) { if b == 0 { a } else { 1 + add(a, b - 1) } }`, runs in the same small memory,
     however many calls the original makes.
 12. Whatever isn't refused has a rewrite that reads back, and gives the same values and lines.
+13. Arithmetic and joining can't outrun `--steps`.
 
 ## Other rules
 
@@ -67,7 +68,9 @@
 - A rewritten program copies each list item at most one extra time. That's why it says
   `if suffix { xs ++ suffix } else { xs }`, unless xs is written out in brackets.
 - An error in a rewritten run gives a line of the rewritten text.
-- A step is a call or a turn of a loop, so the two versions use different numbers of them.
+- The two versions use different numbers of steps. While a run's integers stay under 10,000 digits, and
+  its lists under 10,000 items, its only steps are its calls and turns.
+- An operation that would fail on a large value may run out of steps instead.
 - Only the default stack's message says how to allow more calls. One that I set with `--stack` doesn't.
 
 ## Depth, and fitting a stack

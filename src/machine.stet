@@ -1,10 +1,12 @@
 // Runs programs. The call stack is a list, so a deep recursion costs only memory, and the depth can
 // be measured and limited as on the target machine.
 import ./bytecode { Code }
-import ./syntax { Expr, Program }
+import ./steps
+import ./syntax { Expr, Operator, Program }
 import ./value { Fault, Value }
 
-// A step is a call, or one turn of a loop. None means no limit.
+// A step is a call, or one turn of a loop, and work on large values takes more. None means no
+// limit.
 pub data Limits { stack: Int? = none, steps: Int? = none }
 
 pub type Ending =
@@ -55,8 +57,12 @@ fn Machine.execute(edit self, code: Code, print: fn(Str)) -> Value {
       }
       :drop => _ = @pop()
       :duplicate => @values.push(@values[@values.size - 1])
-      :unary(operator) => @values.push(value.unary(operator, @pop()))
+      :unary(operator) => {
+        @take_steps_for(operator, 1)
+        @values.push(value.unary(operator, @pop()))
+      }
       :binary(operator) => {
+        @take_steps_for(operator, 2)
         right = @pop()
         @values.push(value.binary(operator, @pop(), right))
       }
@@ -65,7 +71,7 @@ fn Machine.execute(edit self, code: Code, print: fn(Str)) -> Value {
       :print(count) => print(@pop_many(count).map(item => item.text()).join(" "))
       :jump(target) => @next = target
       :jump_if(wanted, target) => if @pop().is_true() == wanted { @next = target }
-      :step => @step()
+      :step => @take_steps(1)
       :call(function) => @call(code.entries[function])
       :finish => {
         returned = @pop()
@@ -90,13 +96,19 @@ fn Machine.unpack(edit self, count: Int) {
   fail Fault { message: "the pattern needs a list of {count.with_noun("item", "items")}" }
 }
 
-fn Machine.step(edit self) {
-  if @steps == @limits.steps { fail LimitReached.steps }
-  @steps += 1
+fn Machine.take_steps(edit self, count: Int) {
+  if @limits.steps is some(limit) and count > limit - @steps { fail LimitReached.steps }
+  @steps += count
+}
+
+// This comes before the work, since one operation may be too much.
+fn Machine.take_steps_for(edit self, operator: Operator, operand_count: Int) {
+  if @limits.steps is none { return }
+  @take_steps(steps.for_operator(operator, @values.last_items(operand_count)))
 }
 
 fn Machine.call(edit self, entry: bytecode.Entry) {
-  @step()
+  @take_steps(1)
   if @callers.size == @limits.stack { fail LimitReached.stack }
   @callers.push(Caller { resume_at: @next, base: @base })
   @deepest = max(@deepest, @callers.size)

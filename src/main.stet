@@ -29,12 +29,12 @@ data RunOptions {
   rewritten: Bool,  // run the rewritten program
   fit: Fit?,        // run a rewrite that needs at most N calls at once
   stack: Count?,    // allow at most N calls at once (10,000,000 without this or --steps)
-  steps: Count?,    // stop after N calls and turns of loops
+  steps: Count?,    // stop after N steps: calls, turns of loops and work on large values
 }
 
 data CompareOptions {
   fit: Fit?,      // rewrite it to need at most N calls at once
-  steps: Count?,  // stop each version after N calls and turns of loops
+  steps: Count?,  // stop each version after N steps: calls, turns of loops and work on large values
 }
 
 type Count = Int where it >= 0

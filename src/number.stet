@@ -89,4 +89,17 @@ pub fn Number.compare(self, other: Number) -> Int {
   @widened().compare(other.widened())
 }
 
-pub fn Number.is_zero(self) -> Bool { @compare(:small(0)) == 0 }
+// Unlike `compare`, this takes no longer for a large number.
+pub fn Number.is_zero(self) -> Bool {
+  claim result == (@exact() == 0)
+
+  match self {
+    :small(n) => n == 0
+    :large(n) => n.is_zero()
+  }
+}
+
+// An estimate from its bits, which is never too high, and within 1% for a large number.
+pub fn Number.digits(self) -> Int {
+  if self is :large(n) { n.magnitude.bit_length() * 3 / 10 } else { 1 }
+}

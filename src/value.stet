@@ -5,7 +5,21 @@ import ./number { Number }
 import ./syntax { Operator }
 
 pub type Value = number(Number) | empty | pair(Frozen<Pair>)
-pub data Pair { head: Value, tail: Value } where tail is not :number(_)
+
+pub type Pair { head: Value, tail: Value, length: Int } where tail is not :number(_)
+  claim @length == 1 + @tail.meaning().items().size
+
+fn paired(take head: Value, take tail: Value) -> Value {
+  length = tail.length() + 1
+  :pair(Frozen.of(Pair { head, tail, length }))
+}
+
+// A number has no items.
+pub fn Value.length(self) -> Int {
+  claim result == @meaning().items().size
+
+  if self is :pair(pair) { pair.length } else { 0 }
+}
 
 pub spec fn Value.meaning(self) -> Thing {
   claim (result is :integer(_)) == (self is :number(_))
@@ -40,7 +54,7 @@ pub fn list_of(items: [Value]) -> Value {
   claim result.meaning() == :list(meanings(items))
 
   var list = Value.empty
-  for item in reverse items { list = :pair(Frozen.of(Pair { head: item, tail: list })) }
+  for item in reverse items { list = paired(item, list) }
 
   list
 }
@@ -168,7 +182,7 @@ pub fn binary(operator: Operator, left: Value, right: Value) -> Value {
 
 fn cons(operator: Operator, head: Value, tail: Value) -> Value {
   if tail is :number(_) { fail needs(operator, "a list on its right") }
-  :pair(Frozen.of(Pair { head, tail }))
+  paired(head, tail)
 }
 
 fn arithmetic(operator: Operator, a: Number, b: Number) -> Value {
