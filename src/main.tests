@@ -557,6 +557,45 @@ test "explain gives such a sum's updates, or the reason that's left for its fram
   })
 }
 
+test "a conditional is said to be on the line of its own if" with scenarios {
+  source = """
+    fn walk(t) \{
+      if t == [] \{ return [] }
+      [left, mid, right] = t
+      [
+        if left \{ walk(left) } else \{ 0 },
+        if mid \{ walk(mid) } else \{ 0 },
+        walk(right),
+      ]
+    }
+    """
+
+  with_tool(() => {
+    expect run_command("explain -", input: source) == CommandResult {
+      stdout: """
+        walk calls itself.
+          line 5: walk(left)
+            Frame: more work follows the call.
+            It saves mid and right, and resumes at step 2.
+          line 6: walk(mid)
+            Frame: more work follows the call.
+            It saves right and t1, and resumes at step 4.
+            Here t1 is the value of a conditional at line 5.
+          line 7: walk(right)
+            Frame: an accumulator can't stand for the pending list.
+            It saves t1 and t2, and resumes at step 5.
+            Here t1 is the value of a conditional at line 5.
+            Here t2 is the value of a conditional at line 6.
+
+        """,
+    }
+
+    rewritten = run_command("rewrite -", input: source).stdout
+    expect rewritten.lines().filter_map(line => line.trim().strip_prefix("# After the if at line "))
+      == ["5.", "6."]
+  })
+}
+
 test "a lone CR ends a comment, a statement and a line" with scenarios {
   with_tool(() => {
     expect run_command("run -", input: "# A greeting.\rfn main() \{\r  print 1\r  2\r}\r")
