@@ -16,7 +16,7 @@ part proofs/accumulators
 import ./meaning { Thing, World, evaluate, value_of }
 import ./names
 import ./pending { Decision, Operation, Plan }
-import ./syntax { Call, Expr, Function, Site, Statement, assignment, integer }
+import ./syntax { Call, Expr, Function, Site, Statement, applied, assignment, integer }
 
 type Role = sum | product | prefix | suffix | waiting
 
@@ -89,7 +89,7 @@ fn Role.empty(self) -> Expr {
   match self {
     :sum | :waiting => integer(0)
     :product => integer(1)
-    :prefix | :suffix => :apply(:list, [])
+    :prefix | :suffix => applied(:list, [])
   }
 }
 
@@ -107,7 +107,7 @@ fn Rewriter.block(edit self, block: [Statement]) -> List<Statement> {
         :assign([target], [with_arguments(call, @variables.map((role, _) => role.empty()))])
       }
       :finish(:call(call)) if @members.has(call.callee) => @final_call(call)
-      :finish(value) if @variables.has(:waiting) and value is :apply(_, _) | :call(_) => {
+      :finish(value) if @variables.has(:waiting) and value is :apply(_, _, _) | :call(_) => {
         // The answer names it twice.
         out.push(Statement { ..statement, action: :assign([@value_name], [value]) })
         :finish(@flagged_answer(:variable(@value_name)))
@@ -174,7 +174,7 @@ fn Rewriter.flagged_answer(self, value: Expr) -> Expr {
 
   answer = @answer(value)
   flag = @variables.get(:waiting) else return answer
-  if value is :number(_) { answer } else { :apply(:choose, [:variable(flag), answer, copy value]) }
+  if value is :number(_) { answer } else { applied(:choose, [:variable(flag), answer, copy value]) }
 }
 
 // The statements that do the work before the call.
@@ -197,12 +197,12 @@ fn Rewriter.update(self, operation: Operation) -> Statement {
   name = @variables[role_of(operation)]
   before = Expr.variable(name)
   assignment(name, match operation {
-    :add(operand) => :apply(:add, [before, @scaled(operand)])
-    :subtract(operand) => :apply(:subtract, [before, @scaled(operand)])
-    :multiply(operand) => :apply(:multiply, [before, operand])
-    :negate => :apply(:negate, [before])
-    :cons(operand) => :apply(:cons, [operand, before])
-    :prepend(operand) => :apply(:reverse_onto, [operand, before])
+    :add(operand) => applied(:add, [before, @scaled(operand)])
+    :subtract(operand) => applied(:subtract, [before, @scaled(operand)])
+    :multiply(operand) => applied(:multiply, [before, operand])
+    :negate => applied(:negate, [before])
+    :cons(operand) => applied(:cons, [operand, before])
+    :prepend(operand) => applied(:reverse_onto, [operand, before])
     :append(operand) => joined(operand, name)
   })
 }
@@ -230,13 +230,13 @@ fn Rewriter.answer(self, value: Expr) -> Expr {
     answer = if answer == integer(0) {
       :variable(sum)
     } else {
-      :apply(:add, [:variable(sum), answer])
+      applied(:add, [:variable(sum), answer])
     }
   }
 
   if @variables.get(:suffix) is some(suffix) { answer = joined(answer, suffix) }
   if @variables.get(:prefix) is some(prefix) {
-    answer = :apply(:reverse_onto, [:variable(prefix), answer])
+    answer = applied(:reverse_onto, [:variable(prefix), answer])
   }
 
   answer
@@ -249,15 +249,15 @@ fn joined(list: Expr, suffix: Str) -> Expr {
     if world.get(suffix) == :list([]) and value_of(list, world) is some(:integer(_)) {
       evaluate(result, world) == evaluate(list, world)
     } else if world.get(suffix) is :list(_) {
-      evaluate(result, world) == evaluate(:apply(:append, [list, :variable(suffix)]), world)
+      evaluate(result, world) == evaluate(applied(:append, [list, :variable(suffix)]), world)
     }
   }
 
-  both = Expr.apply(:append, [copy list, :variable(suffix)])
+  both = applied(:append, [copy list, :variable(suffix)])
   match list {
-    :apply(:list, []) => :variable(suffix)
-    :apply(:list, _) => both
-    else => :apply(:choose, [:variable(suffix), both, copy list])
+    :apply(:list, [], _) => :variable(suffix)
+    :apply(:list, _, _) => both
+    else => applied(:choose, [:variable(suffix), both, copy list])
   }
 }
 
@@ -265,7 +265,7 @@ fn Rewriter.scaled(self, value: Expr) -> Expr {
   claim every world: World {
     if @variables.get(:product) is some(name) {
       if world.get(name) is :integer(_) {
-        evaluate(result, world) == evaluate(:apply(:multiply, [:variable(name), value]), world)
+        evaluate(result, world) == evaluate(applied(:multiply, [:variable(name), value]), world)
       }
     } else {
       result == value
@@ -277,7 +277,7 @@ fn Rewriter.scaled(self, value: Expr) -> Expr {
   if value == integer(1) {
     :variable(product)
   } else {
-    :apply(:multiply, [:variable(product), value])
+    applied(:multiply, [:variable(product), value])
   }
 }
 

@@ -5,7 +5,7 @@ import ./syntax { Expr, Program, Statement }
 spec fn expr_calls(expr: Expr, name: Text) -> Bool {
   match expr {
     :number(_) | :variable(_) => false
-    :apply(_, operands) => any operand in operands { expr_calls(operand, name) }
+    :apply(_, operands, _) => any operand in operands { expr_calls(operand, name) }
     :call(call) => call.callee == name
       or any argument in call.arguments { expr_calls(argument, name) }
   }
@@ -178,7 +178,7 @@ fn expr_is_below(expr: Expr, ranks: Ranks, limit: Int) -> Bool {
 
   match expr {
     :number(_) | :variable(_) => true
-    :apply(_, operands) => all_are_below(operands, ranks, limit)
+    :apply(_, operands, _) => all_are_below(operands, ranks, limit)
     :call(call) => ranks.get(call.callee) is some(rank)
       and rank < limit
       and all_are_below(call.arguments, ranks, limit)

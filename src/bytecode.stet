@@ -145,7 +145,7 @@ fn Compiler.expr(edit self, expr: Expr) {
       for argument in call.arguments { @expr(argument) }
       @add(:call(@functions[call.callee]))
     }
-    :apply(operator, operands) => @operation(operator, operands)
+    :apply(operator, operands, _) => @operation(operator, operands)
   }
 }
 

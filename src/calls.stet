@@ -10,7 +10,7 @@ pub data Group { members: List<Function>, is_recursive: Bool }
 pub fn in_expr(expr: Expr) -> List<Call> {
   match expr {
     :number(_) | :variable(_) => []
-    :apply(_, operands) => operands.flat_map(operand => in_expr(operand))
+    :apply(_, operands, _) => operands.flat_map(operand => in_expr(operand))
     :call(call) => call.arguments.flat_map(argument => in_expr(argument)) + [call]
   }
 }
@@ -18,7 +18,7 @@ pub fn in_expr(expr: Expr) -> List<Call> {
 pub fn has_callee(expr: Expr, matches: fn(Str) -> Bool) -> Bool {
   match expr {
     :number(_) | :variable(_) => false
-    :apply(_, operands) => operands.any(operand => has_callee(operand, matches))
+    :apply(_, operands, _) => operands.any(operand => has_callee(operand, matches))
     :call(call) =>
       matches(call.callee) or call.arguments.any(argument => has_callee(argument, matches))
   }

@@ -111,7 +111,7 @@ fn check_expr(expr: Expr, line: Int, assigned: Set<Text>, arities: Arities) {
     :variable(name) => if not assigned.has(name) {
       fail Mistake { line, message: "{name} may have no value here" }
     }
-    :apply(operator, operands) => {
+    :apply(operator, operands, _) => {
       if operator.form is :builtin(arity) {
         check_arity(operator.spelling, arity, operands.size, line)
       }

@@ -205,7 +205,7 @@ fn expect_frames_told(explanation: Str, translation: Translation) {
   for function in translation.program.functions {
     stack = stack_variable(function) else continue
     syntax.each_statement(function.body, statement => {
-      if statement.action is :assign([target], [:apply(:cons, [frame, _])]) and target == stack {
+      if statement.action is :assign([target], [:apply(:cons, [frame, _], _)]) and target == stack {
         pushed.push(expr_text(frame))
       }
     })
@@ -234,7 +234,7 @@ fn expect_updates_told(text: Str, fit: Int? = none) {
     syntax.each_statement(function.body, statement => {
       if statement.action is :assign([target], [value])
           and group.accumulated.starts.has(target)
-          and value != group.accumulated.starts[target] {
+          and expr_text(value) != expr_text(group.accumulated.starts[target]) {
         updates.push(printer.statement_text(statement))
       } else if not updates.is_empty() {
         printed.push(replace(edit updates, []).join("; "))
@@ -427,7 +427,7 @@ test "the shared loop's section covers each call that's no longer real, as it's 
 fn stack_variable(function: Function) -> Text? {
   if function.body.last()?.action is not some(:repeat(none, _)) { return none }
   for statement in function.body {
-    if statement.action is :assign([target], [:apply(:list, [:apply(:list, [:number(_)])])]) {
+    if statement.action is :assign([target], [:apply(:list, [:apply(:list, [:number(_)], _)], _)]) {
       return target
     }
   }

@@ -17,10 +17,11 @@ type Loop { step: Text, stack: Text, states: List<List<Statement>>, unpacked: Ma
 // Returns none if the function saves no frames.
 fn loop_of(function: Function) -> Loop? {
   some(:repeat(none, turn)) = function.body.last()?.action else return none
-  :assign([stack], [:apply(:list, [:apply(:list, [_])])]) =
+  :assign([stack], [:apply(:list, [:apply(:list, [_], _)], _)]) =
     (try function.body.get(function.body.size - 2)).action else return none
   states = states_in(turn)
-  :branch(:apply(:equal, [:variable(step), _]), _, _) = states[0].action else panic("it has states")
+  :branch(:apply(:equal, [:variable(step), _], _), _, _) =
+    states[0].action else panic("it has states")
   var found = Loop { step, stack, states: [], unpacked: Map() }
   for number, state in states {
     :branch(_, body, []) = state.action else panic("a state is an if")
@@ -39,7 +40,7 @@ fn loop_of(function: Function) -> Loop? {
 // A large loop has its states inside `if step < N` blocks.
 fn states_in(block: [Statement]) -> List<Statement> {
   block.flat_map(statement => {
-    if statement.action is :branch(:apply(:less, _), lower, []) {
+    if statement.action is :branch(:apply(:less, _, _), lower, []) {
       states_in(lower)
     } else {
       [statement]
@@ -50,7 +51,8 @@ fn states_in(block: [Statement]) -> List<Statement> {
 data Frame { resume: Int, saved: List<Text> }
 
 fn Loop.frame_pushed_by(self, statement: Statement) -> Frame? {
-  :assign([target], [:apply(:cons, [:apply(:list, items), _])]) = statement.action else return none
+  :assign([target], [:apply(:cons, [:apply(:list, items, _), _], _)]) =
+    statement.action else return none
   if target != @stack { return none }
   :number(:small(resume)) = items[0] else panic("a frame starts with a state")
   Frame { resume, saved: items[1..].map(item => printer.expr_text(item)) }
@@ -114,7 +116,7 @@ fn mentions(expr: Expr, name: Str) -> Bool {
   match expr {
     :number(_) => false
     :variable(other) => other == name
-    :apply(_, operands) => operands.any(operand => mentions(operand, name))
+    :apply(_, operands, _) => operands.any(operand => mentions(operand, name))
     :call(call) => call.arguments.any(argument => mentions(argument, name))
   }
 }

@@ -8,7 +8,7 @@ import ./calls { Group }
 import ./meaning { Outcome, World, evaluate, evaluate_all }
 import ./names { Names, Reserved }
 import ./running { Run, Scope, agree, are_alike, execute, execute_all, is_in, stays_in }
-import ./syntax { Action, Call, Expr, Function, Operator, Statement }
+import ./syntax { Action, Call, Expr, Function, Operator, Statement, applied }
 
 type Hoister { callees: Set<Text>, copies_returns: Bool, names: Names, line: Int = 0 }
   claim every method { grows(old @names.taken, @names.taken) }
@@ -128,7 +128,7 @@ fn Hoister.statement(edit self, statement: Statement, edit out: List<Statement>)
     :repeat(some(condition), body) if @must_lift(condition) => {
       test = Statement {
         line,
-        action: :branch(:apply(:invert, [condition]), [Statement { line, action: :leave }], []),
+        action: :branch(applied(:invert, [condition]), [Statement { line, action: :leave }], []),
       }
 
       proof test_moves_in(test, condition, body)
@@ -191,19 +191,19 @@ fn Hoister.expr(edit self, expr: Expr, edit out: List<Statement>) -> Expr {
       made = @call(call, edit out)
       if @callees.has(call.callee) { @kept(made, edit out) } else { made }
     }
-    :apply(operator, operands) if operator is :choose | :either | :both => {
+    :apply(operator, operands, line) if operator is :choose | :either | :both => {
       if operands[1..].any(operand => @must_lift(operand)) {
         return @conditional(operator, operands, edit out)
       }
 
       first = @expr(operands[0], edit out)
       proof first_operand_lifts(old @names.taken, old out, operator, operands, out, first)
-      :apply(operator, [first] + operands[1..])
+      :apply(operator, [first] + operands[1..], line)
     }
-    :apply(operator, operands) => {
+    :apply(operator, operands, line) => {
       left = @operands(operands, edit out)
       proof operation_lifts(old @names.taken, old out, operator, operands, out, left)
-      :apply(operator, left)
+      :apply(operator, left, line)
     }
   }
 }
@@ -279,8 +279,8 @@ fn Hoister.conditional(
   edit out: List<Statement>,
 ) -> Expr {
   claim if operator is :choose | :either | :both
-      and fits(old @names.taken, :apply(operator, operands)) {
-    lifts(old @names.taken, old out, :apply(operator, operands), out, result)
+      and fits(old @names.taken, applied(operator, operands)) {
+    lifts(old @names.taken, old out, applied(operator, operands), out, result)
       and stays_in(@names.taken, result)
   }
 
@@ -297,7 +297,7 @@ fn Hoister.conditional(
     })
   } else {
     @assign(name, operands[0], edit out)
-    if operator is :either { condition = :apply(:invert, [condition]) }
+    if operator is :either { condition = applied(:invert, [condition]) }
     @assign(name, operands[1], edit yes)
     proof shortcut_lifts(
       old @names.taken,

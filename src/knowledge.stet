@@ -95,7 +95,7 @@ pub fn Knowledge.kind_of(self, expr: Expr, facts: Facts) -> Kind? {
     :number(_) => :integer
     :variable(name) => facts.get(name)
     :call(call) => @summaries[call.callee].result
-    :apply(operator, operands) => match operator {
+    :apply(operator, operands, _) => match operator {
       :head => none
       :cons | :tail | :list => :list
       :append | :reverse_onto => if @kind_of(operands[1], facts) == Kind.list {
@@ -132,7 +132,7 @@ pub fn Knowledge.may_fail(self, expr: Expr, facts: Facts) -> Bool {
     }
   }
 
-  :apply(operator, operands) = expr else return expr is :call(_)
+  :apply(operator, operands, _) = expr else return expr is :call(_)
   for position, operand in operands {
     if @may_fail(operand, facts) { return true }
     if needed_kind(operator, position) is some(kind) and @kind_of(operand, facts) != kind {
@@ -176,7 +176,7 @@ fn Knowledge.may_have(self, expr: Expr, effect: Effect) -> Bool {
 
   match expr {
     :number(_) | :variable(_) => false
-    :apply(_, operands) => operands.any(operand => @may_have(operand, effect))
+    :apply(_, operands, _) => operands.any(operand => @may_have(operand, effect))
     :call(call) => {
       callee = @summaries[call.callee]
       (if effect is :printing { callee.may_print } else { callee.may_not_end })
@@ -194,8 +194,8 @@ pub fn learn(expr: Expr, edit facts: Facts) {
   match expr {
     :number(_) | :variable(_) => {}
     :call(call) => for argument in call.arguments { learn(argument, edit facts) }
-    :apply(:choose | :either | :both, operands) => learn(operands[0], edit facts)
-    :apply(operator, operands) => for position, operand in operands {
+    :apply(:choose | :either | :both, operands, _) => learn(operands[0], edit facts)
+    :apply(operator, operands, _) => for position, operand in operands {
       learn(operand, edit facts)
       if operand is :variable(name) and needed_kind(operator, position) is some(kind) {
         facts[name] = kind
@@ -230,8 +230,8 @@ fn Knowledge.walk(self, block: [Statement], edit facts: Facts, visit: fn(Stateme
       :unpack(targets, _) => for target in targets { _ = facts.swap_remove(target) }
       :branch(condition, yes, no) => {
         var in_yes = copy facts
-        if condition is :apply(:equal, [a, b]) { @learn_equal(a, b, edit in_yes) }
-        if condition is :apply(:unequal, [a, b]) { @learn_equal(a, b, edit facts) }
+        if condition is :apply(:equal, [a, b], _) { @learn_equal(a, b, edit in_yes) }
+        if condition is :apply(:unequal, [a, b], _) { @learn_equal(a, b, edit facts) }
         @walk(yes, edit in_yes, visit)
         @walk(no, edit facts, visit)
         if not syntax.falls_through(no) {

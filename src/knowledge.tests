@@ -68,7 +68,7 @@ test "what's said of each operator is true, for every kind of operand" {
     for choice in 0..64 {
       operands =
         List.filled_by(count, at => parser.parse_expression(texts[(choice >> (2 * at)) % 4]))
-      expr = Expr.apply(operator, operands)
+      expr = syntax.applied(operator, operands)
       if machine.run(program, expr, machine.Limits {}, _ => {}).ending is :returned(value) {
         actual: Kind = if value is :number(_) { :integer } else { :list }
         expect (Knowledge().kind_of(expr, Facts()) else actual) == actual

@@ -8,7 +8,7 @@
 import ./calls
 import ./flow
 import ./names { Names }
-import ./syntax { Call, Expr, Function, Site, Statement, assignment, integer }
+import ./syntax { Call, Expr, Function, Site, Statement, applied, assignment, integer }
 
 const max_states_without_halving = 8
 
@@ -59,7 +59,7 @@ pub fn shared(
   list = variables.fresh("arguments")
   var entrances = List<Function>()
   for member in merger.members.filter(member => entered.has(member.name)) {
-    arguments = Expr.apply(:list, member.parameters.map(parameter => Expr.variable(parameter)))
+    arguments = applied(:list, member.parameters.map(parameter => Expr.variable(parameter)))
     entrances.push(calling(member, name, [integer(merger.entry_state(member, list)), arguments]))
   }
 
@@ -173,7 +173,7 @@ fn Merger.statement(
     }
     :finish(value) if @has_frames => out.append([
       assignment(@result, value),
-      assignment(@step, :apply(:head, [@top_frame()])),
+      assignment(@step, applied(:head, [@top_frame()])),
       Statement { action: :again },
     ])
     :branch(condition, yes, no) => {
@@ -200,7 +200,7 @@ fn Merger.statement(
       var turn = List<Statement>()
       if condition is some(tested) {
         leave = @go(exit else panic("a while can end"), top)
-        turn.push(Statement { action: :branch(:apply(:invert, [tested]), leave, []) })
+        turn.push(Statement { action: :branch(applied(:invert, [tested]), leave, []) })
       }
 
       turn.append(@block(body, Place {
@@ -234,7 +234,7 @@ fn Merger.enter(self, call: Call, from: Int) -> List<Statement> {
   if passing.targets().is_empty() { jump } else { [passing] + jump }
 }
 
-fn Merger.top_frame(self) -> Expr { :apply(:head, [:variable(@stack)]) }
+fn Merger.top_frame(self) -> Expr { applied(:head, [:variable(@stack)]) }
 
 // Returns the state that resumes after the call.
 fn Merger.call_with_frame(
@@ -247,8 +247,8 @@ fn Merger.call_with_frame(
   saved = @saved_at[call.site]
   resume = @new_state("Back from {call.callee}, called at line {call.site.line}.")
   @treatments[call.site] = :frame(resume, saved)
-  frame = Expr.apply(:list, [integer(resume)] + saved.map(name => Expr.variable(name)))
-  out.push(assignment(@stack, :apply(:cons, [frame, :variable(@stack)])))
+  frame = applied(:list, [integer(resume)] + saved.map(name => Expr.variable(name)))
+  out.push(assignment(@stack, applied(:cons, [frame, :variable(@stack)])))
   out.append(@enter(call, from))
 
   var restore = List<Statement>()
@@ -256,7 +256,7 @@ fn Merger.call_with_frame(
     restore.push(Statement { action: :unpack([syntax.discard] + saved, @top_frame()) })
   }
 
-  restore.push(assignment(@stack, :apply(:tail, [:variable(@stack)])))
+  restore.push(assignment(@stack, applied(:tail, [:variable(@stack)])))
   if target != syntax.discard { restore.push(assignment(target, :variable(@result))) }
   @states[resume].body = restore
   resume
@@ -306,7 +306,7 @@ fn Merger.body(edit self, starts: Map<Text, Expr>, parameters: [Text]) -> List<S
   if @has_frames {
     done = @new_state("The first call has returned.")
     @states[done].body = [Statement { action: :finish(:variable(@result)) }]
-    setup.push(assignment(@stack, :apply(:list, [:apply(:list, [integer(done)])])))
+    setup.push(assignment(@stack, applied(:list, [applied(:list, [integer(done)])])))
   }
 
   @placeholders(parameters + starts.keys() + [@step, @stack])
@@ -341,7 +341,7 @@ fn Merger.halved(self, row: [Statement], first: Int) -> List<Statement> {
 }
 
 fn Merger.step_test(self, comparison: syntax.Operator, number: Int) -> Expr {
-  :apply(comparison, [:variable(@step), integer(number)])
+  applied(comparison, [:variable(@step), integer(number)])
 }
 
 // Drops the `continue` from each path whose last statements are `ending`.

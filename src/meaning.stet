@@ -1,5 +1,5 @@
 // What the language means, in plain mathematics. Only claims use this.
-import ./syntax { Expr, Operator }
+import ./syntax { Expr, Operator, applied }
 
 // A value, whatever its layout in memory.
 pub spec type Thing = integer(Int) | list(List<Thing>)
@@ -112,12 +112,12 @@ pub spec fn evaluate(expr: Expr, world: World) -> Outcome {
       things = arguments.value() else return arguments
       arguments.then(world.calls.outcome(call.callee, things.items()))
     }
-    :apply(:choose, [condition, yes, no]) => {
+    :apply(:choose, [condition, yes, no], _) => {
       first = evaluate(condition, world)
       thing = first.value() else return first
       first.then(if thing.holds() { evaluate(yes, world) } else { evaluate(no, world) })
     }
-    :apply(operator, [left, right]) if operator is :either | :both => {
+    :apply(operator, [left, right], _) if operator is :either | :both => {
       first = evaluate(left, world)
       thing = first.value() else return first
       if thing.holds() == (operator is :either) {
@@ -126,7 +126,7 @@ pub spec fn evaluate(expr: Expr, world: World) -> Outcome {
         first.then(evaluate(right, world))
       }
     }
-    :apply(operator, operands) => {
+    :apply(operator, operands, _) => {
       all = evaluate_all(operands, world)
       things = all.value() else return all
       all.then(silently(operate(operator, things.items())))
@@ -160,7 +160,7 @@ pub spec fn value_of(expr: Expr, world: World) -> Thing? { evaluate(expr, world)
 pub proof fn value_of_operation(operator: Operator, operands: [Expr], world: World) {
   require operator is not :choose | :either | :both | :list
 
-  spec whole = value_of(:apply(operator, operands), world)
+  spec whole = value_of(applied(operator, operands), world)
   claim if operands is [operand] {
     whole == if value_of(operand, world) is some(a) { unary(operator, a) } else { none }
   }
@@ -180,7 +180,7 @@ pub proof fn unread_variable_is_ignored(expr: Expr, world: World, name: Text, th
     evaluate(expr, world.set(name, thing)) == evaluate(expr, world)
   }
 
-  if expr is :apply(_, operands) {
+  if expr is :apply(_, operands, _) {
     prove every operand in operands {
       if syntax.times_read(operand, name) == 0 {
         evaluate(operand, world.set(name, thing)) == evaluate(operand, world)
@@ -226,7 +226,7 @@ pub spec fn is_well_formed(expr: Expr) -> Bool {
   match expr {
     :number(_) | :variable(_) => true
     :call(call) => every argument in call.arguments { is_well_formed(argument) }
-    :apply(operator, operands) => (every operand in operands { is_well_formed(operand) })
+    :apply(operator, operands, _) => (every operand in operands { is_well_formed(operand) })
       and match operator.form {
         :left | :right | :comparison => operands.size == 2
         :prefix => operands.size == 1

@@ -137,13 +137,13 @@ fn Model.eval(edit self, expr: Expr, variables: Variables) -> Thing {
       variables[name]
     }
     :call(call) => @call(call.callee, @all(call.arguments, variables))
-    :apply(:choose, [condition, yes, no]) =>
+    :apply(:choose, [condition, yes, no], _) =>
       @eval(if @eval(condition, variables).holds() { yes } else { no }, variables)
-    :apply(operator, [left, right]) if operator is :either | :both => {
+    :apply(operator, [left, right], _) if operator is :either | :both => {
       first = @eval(left, variables)
       if first.holds() == (operator is :either) { first } else { @eval(right, variables) }
     }
-    :apply(operator, operands) => {
+    :apply(operator, operands, _) => {
       things = @all(operands, variables)
       @work.add_steps_for(operator, things)
       match operator {

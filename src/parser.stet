@@ -206,10 +206,11 @@ fn Parser.expression(edit self, loosest: Int = 0) -> Expr {
   @reach(@depth)
   var expr = @operand(loosest)
   while @infix_operator() is some(operator) and operator.precedence >= loosest {
+    line = @peek().line
     @at += 1
     @reach(@deepest + 1)  // All that's been read so far moves down a level.
     right = @expression(operator.precedence + if operator.form is :right { 0 } else { 1 })
-    expr = :apply(operator, [expr, right])
+    expr = :apply(operator, [expr, right], line)
     if operator.form is :comparison and @infix_operator()?.form is some(:comparison) {
       fail Mistake {
         line: @peek().line,
@@ -237,6 +238,7 @@ fn Parser.operand(edit self, loosest: Int) -> Expr {
     return :number(number)
   }
 
+  line = @peek().line
   if @eat("(") {
     inner = @expression()
     @need(")")
@@ -244,13 +246,13 @@ fn Parser.operand(edit self, loosest: Int) -> Expr {
   }
 
   if @eat("[") {
-    return :apply(:list, @items_until("]", parser => parser.expression()))
+    return :apply(:list, @items_until("]", parser => parser.expression()), line)
   }
 
-  if @eat("if") { return @choice() }
+  if @eat("if") { return @choice(line) }
   for operator in [Operator.negate, Operator.invert] {
     if operator.precedence >= loosest and @eat(operator.spelling) {
-      return :apply(operator, [@expression(operator.precedence)])
+      return :apply(operator, [@expression(operator.precedence)], line)
     }
   }
 
@@ -262,17 +264,17 @@ fn Parser.variable_or_call(edit self) -> Expr {
   name = @name()
   if not @eat("(") { return :variable(name) }
   arguments = @items_until(")", parser => parser.expression())
-  if syntax.builtin_named(name) is some(operator) { return :apply(operator, arguments) }
+  if syntax.builtin_named(name) is some(operator) { return :apply(operator, arguments, site.line) }
   :call(Call { callee: name, arguments, site })
 }
 
 // Reads what follows an `if` that's inside an expression.
-fn Parser.choice(edit self) -> Expr {
+fn Parser.choice(edit self, line: Int) -> Expr {
   condition = @expression()
   yes = @braced_expression()
   if not @eat_after_line_ends("else") { fail @expected("'else'") }
   no = if @peek().text == "if" { @expression(syntax.tightest) } else { @braced_expression() }
-  :apply(:choose, [condition, yes, no])
+  :apply(:choose, [condition, yes, no], line)
 }
 
 fn Parser.braced_expression(edit self) -> Expr {

@@ -27,6 +27,14 @@ test "an expression by itself may have a line end after it, but nothing more" {
   expect parse_expression("f(1){end}+ 2") fails Mistake { line: 2, .. }
 }
 
+test "an operation has the line of its operator" {
+  expect parse_expression("[\na\nor\nif\nb \{ c } else \{ -\nd }]") is :apply(
+    :list,
+    [:apply(:either, [_, :apply(:choose, [_, _, :apply(:negate, _, 5)], 4)], 3)],
+    1,
+  )
+}
+
 test "a function returns the expression that it ends with" {
   expect parse(`fn f(n) { n; if n { 1 } else if 2 { 3 } }`)
     == parse(`fn f(n) { n; if n { return 1 } else { if 2 { return 3 } } }`)
@@ -85,7 +93,7 @@ test "a minus sign and a blank can't start a line, unless they start a block too
 test "a list at the start of a statement may be a pattern or a value" {
   expect parse(`fn f(a) { [a, b] = a; [a, b] }`).functions[0].body
       .map(statement => statement.action)
-    is [:unpack(_, _), :finish(:apply(:list, _))]
+    is [:unpack(_, _), :finish(:apply(:list, _, _))]
 }
 
 test "a mistake is reported with its line" {

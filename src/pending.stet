@@ -9,7 +9,7 @@ part proofs/pending
 import ./knowledge { Facts, Kind, Knowledge }
 import ./meaning { Outcome, Thing, World, evaluate, value_of }
 import ./routes { Leg }
-import ./syntax { Call, Expr, Function, Operator, Site }
+import ./syntax { Call, Expr, Function, Operator, Site, applied }
 
 // One thing that's done to the call's value r.
 pub type Operation =
@@ -341,7 +341,7 @@ fn operations_on(target: Str, returned: Expr) -> List<Operation> {
   }
 
   if returned is :call(call) { fail Obstacle.passed_to(call.callee) }
-  :apply(operator, operands) = returned else return []
+  :apply(operator, operands, _) = returned else return []
   at = operands.find_where(operand => syntax.variables_in(operand).has(target))
     else panic("it's read")
   outer = outermost(operator, operands, at)
@@ -363,7 +363,7 @@ fn operations_on(target: Str, returned: Expr) -> List<Operation> {
 
 // What the operator does to its operand at `at`.
 fn outermost(operator: Operator, operands: [Expr], at: Size) -> List<Operation> {
-  claim if succeeds and at < operands.size and meaning.is_well_formed(:apply(operator, operands)) {
+  claim if succeeds and at < operands.size and meaning.is_well_formed(applied(operator, operands)) {
     is_layer(result, operator, operands, at)
   }
 

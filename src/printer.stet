@@ -68,7 +68,7 @@ pub fn expr_text(expr: Expr, loosest: Int = 0) -> Text {
     :number(number) => number.decimal()
     :variable(name) => name
     :call(call) => call_text(call)
-    :apply(operator, operands) => {
+    :apply(operator, operands, _) => {
       text = operation_text(operator, operands)
       if operator.precedence < loosest { "({text})" } else { text }
     }
@@ -87,7 +87,7 @@ fn operation_text(operator: Operator, operands: [Expr]) -> Text {
     :special if operator is :list => "[{list_text(operands)}]"
     :special => {
       no = expr_text(operands[2])
-      otherwise = if operands[2] is :apply(:choose, _) { no } else { "\{ {no} }" }
+      otherwise = if operands[2] is :apply(:choose, _, _) { no } else { "\{ {no} }" }
       "if {expr_text(operands[0])} \{ {expr_text(operands[1])} } else {otherwise}"
     }
   }

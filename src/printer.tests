@@ -37,7 +37,7 @@ fn applied(operator: Operator, operands: [Expr]) -> Expr {
     else => 2
   }
 
-  :apply(operator, copy operands[..count])
+  :apply(operator, copy operands[..count], 1)
 }
 
 test "any operator inside any other reads back as the same tree" {

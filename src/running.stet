@@ -1,6 +1,6 @@
 // What statements mean, in plain mathematics. Only claims use this.
 import ./meaning { Ending, Outcome, Thing, World, evaluate }
-import ./syntax { Action, Expr, Statement }
+import ./syntax { Action, Expr, Statement, applied }
 
 // A function's run so far. It has `ended` once it returns, fails or is found to run on.
 pub spec data Run { lines: List<Thing>, control: Control, world: World }
@@ -68,13 +68,13 @@ pub spec fn tested(condition: Expr?, run: Run) -> Run {
 // What a statement evaluates before it acts.
 pub spec fn input_of(action: Action) -> Expr {
   match action {
-    :assign(_, values) | :print(values) => :apply(:list, values)
+    :assign(_, values) | :print(values) => applied(:list, values)
     :unpack(_, value)
       | :evaluate(value)
       | :finish(value)
       | :branch(value, _, _)
       | :repeat(some(value), _) => value
-    :repeat(none, _) | :leave | :again => :apply(:list, [])
+    :repeat(none, _) | :leave | :again => applied(:list, [])
   }
 }
 
@@ -104,7 +104,7 @@ pub spec fn reads(expr: Expr, name: Text) -> Bool {
   match expr {
     :number(_) => false
     :variable(other) => other == name
-    :apply(_, operands) => any operand in operands { reads(operand, name) }
+    :apply(_, operands, _) => any operand in operands { reads(operand, name) }
     :call(call) => any argument in call.arguments { reads(argument, name) }
   }
 }
@@ -161,7 +161,7 @@ pub proof fn evaluates_alike(scope: Scope, expr: Expr, a: World, b: World) {
   claim if stays_in(scope, expr) and agree(scope, a, b) { evaluate(expr, a) == evaluate(expr, b) }
 
   if stays_in(scope, expr) and agree(scope, a, b) {
-    if expr is :apply(_, operands) {
+    if expr is :apply(_, operands, _) {
       prove every operand in operands { evaluate(operand, a) == evaluate(operand, b) } by {
         evaluates_alike(scope, operand, a, b)
       }

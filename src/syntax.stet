@@ -44,7 +44,16 @@ pub fn builtin_named(name: Str) -> Operator? {
 }
 
 // Operands are evaluated from left to right. `choose`, `either` and `both` may skip some.
-pub type Expr = number(Number) | variable(Text) | apply(Operator, List<Expr>) | call(Call)
+pub type Expr =
+  | number(Number)
+  | variable(Text)
+  | apply(Operator, List<Expr>, line: Int)  // The line is the operator's own.
+  | call(Call)
+
+// An operation that the translator adds has no line.
+pub fn applied(operator: Operator, take operands: List<Expr>) -> Expr {
+  :apply(operator, operands, 0)
+}
 
 pub fn integer(n: Int) -> Expr { :number(:small(n)) }
 
@@ -154,7 +163,7 @@ pub spec fn times_read(expr: Expr, name: Text) -> Int {
   match expr {
     :number(_) => 0
     :variable(other) => if other == name { 1 } else { 0 }
-    :apply(_, operands) => operands.sum(operand => times_read(operand, name))
+    :apply(_, operands, _) => operands.sum(operand => times_read(operand, name))
     :call(call) => call.arguments.sum(argument => times_read(argument, name))
   }
 }
@@ -166,7 +175,7 @@ pub fn variables_in(expr: Expr) -> List<Text> {
   match expr {
     :number(_) => []
     :variable(name) => [name]
-    :apply(_, operands) => operands.flat_map(operand => variables_in(operand))
+    :apply(_, operands, _) => operands.flat_map(operand => variables_in(operand))
     :call(call) => call.arguments.flat_map(argument => variables_in(argument))
   }
 }

@@ -173,7 +173,7 @@ proof fn operation_lifts(
 ) {
   require operator is not :choose | :either | :both
   claim if lifts_all(scope, before, operands, after, rests) {
-    lifts(scope, before, :apply(operator, operands), after, :apply(operator, rests))
+    lifts(scope, before, applied(operator, operands), after, applied(operator, rests))
   }
 }
 
@@ -194,14 +194,14 @@ proof fn first_operand_lifts(
   first: Expr,
 ) {
   require operator is :choose | :either | :both, operands.size > 0
-  claim if fits(scope, :apply(operator, operands))
+  claim if fits(scope, applied(operator, operands))
       and lifts(scope, before, operands[0], after, first) {
     lifts(
       scope,
       before,
-      :apply(operator, operands),
+      applied(operator, operands),
       after,
-      :apply(operator, operands.with_item_at(0, first)),
+      applied(operator, operands.with_item_at(0, first)),
     )
   }
 
@@ -353,7 +353,7 @@ proof fn choice_lifts(
       and lifts(larger, before, tested, after, condition)
       and assigns(larger, [], name, first, yes)
       and assigns(larger, [], name, second, no) {
-    lifts(scope, before, :apply(:choose, operands), after + [last], :variable(name))
+    lifts(scope, before, applied(:choose, operands), after + [last], :variable(name))
   }
 
   if operands is [tested, first, second]
@@ -369,7 +369,7 @@ proof fn choice_lifts(
       splits(
         scope,
         a,
-        evaluate(:apply(:choose, operands), a.world),
+        evaluate(applied(:choose, operands), a.world),
         end,
         evaluate(:variable(name), end.world),
       )
@@ -403,7 +403,7 @@ proof fn shortcut_lifts(
   require grows(scope, larger), is_in(larger, name), not scope.has(name)
 
   spec wanted = if operator is :either {
-    Expr.apply(:invert, [:variable(name)])
+    applied(:invert, [:variable(name)])
   } else {
     Expr.variable(name)
   }
@@ -415,7 +415,7 @@ proof fn shortcut_lifts(
       and condition == wanted
       and assigns(larger, before, name, first, after)
       and assigns(larger, [], name, second, yes) {
-    lifts(scope, before, :apply(operator, operands), after + [last], :variable(name))
+    lifts(scope, before, applied(operator, operands), after + [last], :variable(name))
   }
 
   if operator is :either | :both
@@ -431,7 +431,7 @@ proof fn shortcut_lifts(
       splits(
         scope,
         a,
-        evaluate(:apply(operator, operands), a.world),
+        evaluate(applied(operator, operands), a.world),
         end,
         evaluate(:variable(name), end.world),
       )

@@ -191,7 +191,7 @@ spec fn turns_alike(
 }
 
 proof fn test_moves_in(test: Statement, condition: Expr, body: [Statement]) {
-  require test.action is :branch(:apply(:invert, [tested]), [only], [])
+  require test.action is :branch(:apply(:invert, [tested], _), [only], [])
     and tested == condition
     and only.action is :leave
   claim every run: Run, turns: Int {

@@ -27,12 +27,12 @@ proof fn layers_add_up(
   r: Thing,
 ) {
   require 0 <= at < operands.size, is_layer(outer, operator, operands, at)
-  require syntax.times_read(:apply(operator, operands), target) == 1,
+  require syntax.times_read(applied(operator, operands), target) == 1,
     syntax.times_read(operands[at], target) == 1
   require stand_for(inner, evaluate(operands[at], world.set(target, r)), world, r)
   claim stand_for(
     outer + inner,
-    evaluate(:apply(operator, operands), world.set(target, r)),
+    evaluate(applied(operator, operands), world.set(target, r)),
     world,
     r,
   )
@@ -51,7 +51,7 @@ proof fn layers_add_up(
     prove (outer + inner)[1..] == inner
   }
 
-  prove value_of(:apply(operator, operands), later) == all_done_to(outer + inner, r, world) by {
+  prove value_of(applied(operator, operands), later) == all_done_to(outer + inner, r, world) by {
     cases operator
   }
 }
