@@ -18,6 +18,7 @@
     however many calls the original makes.
 12. Whatever isn't refused has a rewrite that reads back, and gives the same values and lines.
 13. Arithmetic and joining can't outrun `--steps`.
+14. Every line number in an explanation or a comment points at the thing that it names.
 
 ## Other rules
 
@@ -63,6 +64,7 @@
 - A call's explanation has a "Here" line for each temporary that it saves or accumulates. After those
   comes one for each other temporary that its lines mention, the added lines included, in order of
   first mention, unless a "Here" line of that function has explained it already.
+- A conditional's line is that of its own `if`, `and` or `or`. A comment says "the if" for all three.
 - When the explanation says that an accumulator can't "add a way to fail", it may still fail where
   the call's arguments were about to, with its own error.
 - A rewritten program copies each list item at most one extra time. That's why it says

@@ -10,7 +10,7 @@ import ./names { Names, Reserved }
 import ./running { Run, Scope, agree, are_alike, execute, execute_all, is_in, stays_in }
 import ./syntax { Action, Call, Expr, Function, Operator, Statement, applied }
 
-type Hoister { callees: Set<Text>, copies_returns: Bool, names: Names, line: Int = 0 }
+type Hoister { callees: Set<Text>, copies_returns: Bool, names: Names }
   claim every method { grows(old @names.taken, @names.taken) }
 
 pub fn hoisted(group: Group, reserved: Reserved? = none) -> List<Function> {
@@ -102,15 +102,14 @@ fn Hoister.statement(edit self, statement: Statement, edit out: List<Statement>)
   }
 
   line = statement.line
-  @line = line
   action: Action = match statement.action {
     :assign([target], [value]) => {
-      @assign(target, value, edit out)
+      @assign(target, value, line, edit out)
       proof assignment_is_added(old @names.taken, old out, statement, out)
       return
     }
     :evaluate(value) if @must_lift(value) => {
-      @assign(syntax.discard, value, edit out)
+      @assign(syntax.discard, value, line, edit out)
       proof assignment_is_added(old @names.taken, old out, statement, out)
       return
     }
@@ -170,12 +169,12 @@ fn Hoister.add_return(self, edit out: List<Statement>, value: Expr, line: Int) {
   out.push(Statement { line, action: :finish(copy value) })
 }
 
-fn Hoister.assign(edit self, target: Str, value: Expr, edit out: List<Statement>) {
+fn Hoister.assign(edit self, target: Str, value: Expr, line: Int, edit out: List<Statement>) {
   claim if fits(old @names.taken, value) { assigns(old @names.taken, old out, target, value, out) }
 
   assigned = if value is :call(call) { @call(call, edit out) } else { @expr(value, edit out) }
-  proof assignment_follows(old @names.taken, old out, value, out, assigned, target, @line)
-  out.push(Statement { line: @line, action: :assign([target], [assigned]) })
+  proof assignment_follows(old @names.taken, old out, value, out, assigned, target, line)
+  out.push(Statement { line, action: :assign([target], [assigned]) })
 }
 
 // Adds the lifted calls to `out`, and returns what's left to evaluate after them.
@@ -193,7 +192,7 @@ fn Hoister.expr(edit self, expr: Expr, edit out: List<Statement>) -> Expr {
     }
     :apply(operator, operands, line) if operator is :choose | :either | :both => {
       if operands[1..].any(operand => @must_lift(operand)) {
-        return @conditional(operator, operands, edit out)
+        return @conditional(operator, operands, line, edit out)
       }
 
       first = @expr(operands[0], edit out)
@@ -266,16 +265,18 @@ fn Hoister.kept(edit self, take value: Expr, edit out: List<Statement>) -> Expr 
   claim is_settled(@names.taken, result)
 
   name = @names.temporary()
-  proof keeping_lifts(old @names.taken, out, value, name, @line)
-  out.push(Statement { line: @line, action: :assign([name], [value]) })
+  proof keeping_lifts(old @names.taken, out, value, name)
+  out.push(syntax.assignment(name, value))
   :variable(name)
 }
 
-// Turns an operator that may skip a lifted call into an `if`.
+// Turns an operator that may skip a lifted call into an `if`. That and its assignments get the
+// operator's line, for the comments and the explanation.
 fn Hoister.conditional(
   edit self,
   operator: Operator,
   operands: [Expr],
+  line: Int,
   edit out: List<Statement>,
 ) -> Expr {
   claim if operator is :choose | :either | :both
@@ -289,16 +290,16 @@ fn Hoister.conditional(
   var yes = List<Statement>(), no = List<Statement>(), condition = Expr.variable(name)
   if operator is :choose {
     condition = @expr(operands[0], edit out)
-    @assign(name, operands[1], edit yes)
-    @assign(name, operands[2], edit no)
+    @assign(name, operands[1], line, edit yes)
+    @assign(name, operands[2], line, edit no)
     proof choice_lifts(old @names.taken, scope, old out, operands, name, out, Statement {
-      line: @line,
+      line,
       action: :branch(condition, yes, no),
     })
   } else {
-    @assign(name, operands[0], edit out)
+    @assign(name, operands[0], line, edit out)
     if operator is :either { condition = applied(:invert, [condition]) }
-    @assign(name, operands[1], edit yes)
+    @assign(name, operands[1], line, edit yes)
     proof shortcut_lifts(
       old @names.taken,
       scope,
@@ -307,10 +308,10 @@ fn Hoister.conditional(
       operands,
       name,
       out,
-      Statement { line: @line, action: :branch(condition, yes, no) },
+      Statement { line, action: :branch(condition, yes, no) },
     )
   }
 
-  out.push(Statement { line: @line, action: :branch(condition, yes, no) })
+  out.push(Statement { line, action: :branch(condition, yes, no) })
   :variable(name)
 }

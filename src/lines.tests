@@ -55,6 +55,7 @@ fn expect_true_lines(text: Str, fit: Int?) {
   var wrong = List<Text>()
   for sentence in told(source, fit).lines() {
     (before, some(after)) = sentence.cut_text("line ") else continue
+    if after == "is lost." { continue }
     number =
       after.words().first()?.trim_chars(ascii_set(".,:")).to_int() else panic("a number follows")
     there = lines[number - 1].words().list()

@@ -117,10 +117,10 @@ proof fn assignment_follows(
   }
 }
 
-proof fn keeping_lifts(scope: Scope, before: [Statement], value: Expr, name: Text, line: Int) {
+proof fn keeping_lifts(scope: Scope, before: [Statement], value: Expr, name: Text) {
   require not scope.has(name)
 
-  spec last = Statement { line, action: :assign([name], [value]) }
+  spec last = syntax.assignment(name, value)
   claim lifts(scope, before, value, before + [last], :variable(name))
 
   prove every start: Run, turns: Int {
