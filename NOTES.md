@@ -65,6 +65,7 @@
   comes one for each other temporary that its lines mention, the added lines included, in order of
   first mention, unless a "Here" line of that function has explained it already.
 - A conditional's line is that of its own `if`, `and` or `or`. A comment says "the if" for all three.
+  The return of 0 that's implied at a function's end is on the line of its closing brace.
 - When the explanation says that an accumulator can't "add a way to fail", it may still fail where
   the call's arguments were about to, with its own error.
 - A rewritten program copies each list item at most one extra time. That's why it says

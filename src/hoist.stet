@@ -71,7 +71,7 @@ fn Hoister.function(edit self, member: Function) -> Function {
   claim if block_fits(old @names.taken, member.body) { does_the_same(result, member) }
 
   var body = @block(member.body)
-  @add_return(edit body, syntax.integer(0), member.line)
+  @add_return(edit body, syntax.integer(0), member.last_line)
   Function { ..member, body }
 }
 

@@ -102,7 +102,7 @@ fn Parser.function(edit self) -> Function {
   parameters = @items_until(")", parser => parser.name())
   var body = @block()
   return_last_value(edit body)
-  Function { name, parameters, body, line }
+  Function { name, parameters, body, line, last_line: @tokens[@at - 1].line }
 }
 
 // A function that ends with an expression returns it, even from the branch of a final `if`.

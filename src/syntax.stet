@@ -80,7 +80,14 @@ pub type Action =
 // A note is printed as a comment above its statement. One that the translator adds has no line.
 pub data Statement { action: Action, line: Int = 0, note: Text = "" }
 
-pub data Function { name: Text, parameters: List<Text>, body: List<Statement>, line: Int = 0 }
+pub data Function {
+  name: Text,
+  parameters: List<Text>,
+  body: List<Statement>,
+  line: Int = 0,
+  last_line: Int = 0,  // of its closing brace
+}
+
 pub data Program { functions: List<Function> }
 
 pub fn assignment(target: Str, take value: Expr) -> Statement {
