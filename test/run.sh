@@ -109,3 +109,20 @@ for file in deep.rec ring.rec relay.rec; do
 done
 echo "fn h(n) { n } fn g(n) { h(n) } fn main() { $(repeat 1980 'if 1 {') return [g(7)] $(repeat 1980 '}') }" > nested.rec
 test "$("$PROGRAM" run nested.rec --fit 2 --stack 2)" = "=> [7]"
+
+# A table of calls fits in a rewrite that's in proportion to it.
+write_table() {
+  cat <<END
+fn sq(n) { n * n }
+fn cell(n) { sq(n) + 1 }
+fn table() { [$(seq 0 $(($1 - 1)) | sed "s/.*/$2/" | paste -sd, -)] }
+fn digest(xs, h) { if xs == [] { h } else { digest(tail(xs), (h * 31 + head(xs)) % 1000003) } }
+fn main() { digest(table(), 0) }
+END
+}
+write_table 1000 'cell(&)' > table.rec
+test "$("$PROGRAM" rewrite table.rec --fit 2 | wc -c)" -lt 1000000
+test "$("$PROGRAM" run table.rec 'table()' --fit 2 --stack 2)" = "$("$PROGRAM" run table.rec 'table()')"
+write_table 4000 'cell(&)' > table.rec
+test "$(timeout 10 "$PROGRAM" run table.rec --fit 2 --stack 2)" = "=> 175029"
+test "$(timeout 10 "$PROGRAM" explain table.rec --fit 2 | wc -c)" -lt 1000000
