@@ -1,0 +1,81 @@
+// Rewrites random programs with a long list, whose items are of every kind.
+import random
+import ./checker
+import ./comparison
+import ./explanation
+import ./machine
+import ./translator { translate }
+
+// In these, C is a call of a helper or of f itself, and K is the item's position.
+const items: List<Text> = [
+  "C",
+  "C",
+  "K",
+  "n",
+  "n + K",
+  "-C",
+  "[K, C]",
+  "[C, C]",
+  "(n % 2 and C)",
+  "say(K)",
+  "cell(C == K)",
+  "(if K % 3 \{ C } else \{ [] })",
+  "9 / (K + n - 40)",
+]
+
+// In these, L is the list.
+const places: List<Text> = [
+  "L",
+  "xs = L; print xs; n",
+  "[L, cell(n), L]",
+  "L ++ f(n - 1)",
+  "n :: L",
+  "if n % 2 \{ f(n - 1) ++ [n] } else \{ L }",
+  "i = 0; while i < 2 and L \{ i = i + 1; print L }; i",
+]
+
+// The items follow a short pattern, so a longer list is only more of the same.
+fn program(seed: Int, length: Int) -> Text {
+  var rng = random.new(seed)
+  pattern = List.filled_by(1 + rng.below(4), _ => {
+    items[rng.below(items.size)].replace("C", ["cell(K)", "cell(K)", "f(0)"][rng.below(3)])
+  })
+
+  list = List.filled_by(length, at => pattern[at % pattern.size].replace("K", "{at}"))
+  last = ["K", "cell(1)", "f(0)"][rng.below(3)].replace("K", "7")
+  body = places[rng.below(places.size)].replace("L", "[{list.join(", ")}, {last}]")
+  """
+    fn sq(n) \{ n * n }
+    fn cell(n) \{ sq(n) + 1 }
+    fn say(n) \{ print n; n }
+    fn f(n) \{ if n == 0 \{ return {["0", "[]"][rng.below(2)]} }; {body} }
+    fn main() \{ print f(1); f(2) }
+    """
+}
+
+test "a list that's twice as long gets a rewrite and an explanation about twice as long" (
+  seed: Int,
+) {
+  for fit in [2, 9] {
+    sizes = [72, 144].map(length => {
+      source = checker.read_program(program(seed, length))
+      translation = translate(source, fit)
+      (translation.text + explanation.explain(source, translation)).words().count()
+    })
+
+    expect (program(seed, 4), fit, sizes[1] * 10 <= sizes[0] * 22) == (program(seed, 4), fit, true)
+  }
+}
+
+test "a long list's items are evaluated in order, fitted or not" (seed: Int) {
+  text = program(seed, 12 + seed.floor_mod(50))
+  source = checker.read_program(text)
+  start = checker.read_expression("main()", source)
+  original = comparison.record(source, start, machine.Limits {})
+  for fit in [2, 3, 9] {
+    rewritten =
+      comparison.record(translate(source, fit).program, start, machine.Limits { stack: fit })
+    expect (text, fit, comparison.verdict(original, rewritten) is :agree | :errors_differ)
+      == (text, fit, true)
+  }
+}
