@@ -70,6 +70,8 @@
   the call's arguments were about to, with its own error.
 - A rewritten program copies each list item at most one extra time. That's why it says
   `if suffix { xs ++ suffix } else { xs }`, unless xs is written out in brackets.
+- A list is gathered if more than 16 of its items, up to the last with a call that doesn't stay real,
+  are anything but a number or a variable. That copies each item once, and takes no extra turn.
 - An error in a rewritten run gives a line of the rewritten text.
 - The two versions use different numbers of steps. While a run's integers stay under 10,000 digits, and
   its lists under 10,000 items, its only steps are its calls and turns.

@@ -74,7 +74,10 @@ fn temporaries_of(member: Function, hoisted: Function) -> Map<Text, Meaning> {
   as_written = Map.of(calls.in_block(member.body), call => (call.site, printer.call_text(call)))
   syntax.each_statement(hoisted.body, statement => {
     if statement.action is :assign([target], [value]) and not own.has(target) {
-      meanings[target] = if meanings.has(target) {
+      // Only the one that gathers a long list is made from itself.
+      meanings[target] = if syntax.variables_in(value).has(target) {
+        Meaning { words: "the items so far of the list at line {statement.line}, last first" }
+      } else if meanings.has(target) {
         Meaning { words: "the value of a conditional at line {statement.line}" }
       } else if value is :call(call) {
         Meaning { words: as_written[Site { ..call.site, copy_number: 0 }] }

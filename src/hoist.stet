@@ -10,6 +10,9 @@ import ./names { Names, Reserved }
 import ./running { Run, Scope, agree, are_alike, execute, execute_all, is_in, stays_in }
 import ./syntax { Action, Call, Expr, Function, Operator, Statement, applied }
 
+// A list that would need more temporaries than this is gathered in just one.
+const max_list_temporaries = 16
+
 type Hoister { callees: Set<Text>, copies_returns: Bool, names: Names }
   claim every method { grows(old @names.taken, @names.taken) }
 
@@ -199,6 +202,8 @@ fn Hoister.expr(edit self, expr: Expr, edit out: List<Statement>) -> Expr {
       proof first_operand_lifts(old @names.taken, old out, operator, operands, out, first)
       :apply(operator, [first] + operands[1..], line)
     }
+    :apply(:list, items, line) if @temporaries_for(items) > max_list_temporaries =>
+      @gathered(items, line, edit out)
     :apply(operator, operands, line) => {
       left = @operands(operands, edit out)
       proof operation_lifts(old @names.taken, old out, operator, operands, out, left)
@@ -248,6 +253,52 @@ fn Hoister.operands(edit self, operands: [Expr], edit out: List<Statement>) -> L
     others,
   )
   left + others
+}
+
+// How many of the operands would each wait in a temporary of its own.
+fn Hoister.temporaries_for(self, operands: [Expr]) -> Int {
+  last_lifted = operands.find_last_where(operand => @must_lift(operand)) else return 0
+  operands[..last_lifted + 1].count(operand => operand is not :number(_) | :variable(_))
+}
+
+// Puts each item in front of those before it, so a later call's frame saves one variable for them
+// all. What's left is to turn them round.
+fn Hoister.gathered(edit self, items: [Expr], line: Int, edit out: List<Statement>) -> Expr {
+  claim if every item in items { fits(old @names.taken, item) } {
+    lifts(old @names.taken, old out, applied(:list, items), out, result)
+      and stays_in(@names.taken, result)
+  }
+
+  name = @names.temporary()
+  proof gathering_starts(old @names.taken, out, name, line)
+  out.push(Statement { line, action: :assign([name], [applied(:list, [])]) })
+  for at, item in items {
+    invariant grows(old @names.taken, @names.taken) and is_in(@names.taken, name)
+    invariant if every each in items { fits(old @names.taken, each) } {
+      gathers(old @names.taken, old out, items[..at], out, name)
+    }
+
+    spec scope = @names.taken
+    spec before = out
+    rest = @expr(item, edit out)
+    proof one_more_is_gathered(
+      old @names.taken,
+      scope,
+      old out,
+      items[..at],
+      before,
+      item,
+      out,
+      rest,
+      name,
+      line,
+    )
+    out.push(Statement { line, action: :assign([name], [applied(:cons, [rest, :variable(name)])]) })
+    prove items[..at + 1] == items[..at] + [item]
+  }
+
+  proof gathering_lifts(old @names.taken, old out, items, out, name)
+  applied(:reverse_onto, [:variable(name), applied(:list, [])])
 }
 
 // Leaves only a number or a variable, which can't print or fail, to evaluate later.

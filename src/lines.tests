@@ -6,6 +6,7 @@ import ./lexer
 import ./mazes
 import ./samples
 import ./syntax { Operator, Program }
+import ./tables
 import ./translator
 
 // The explanation, and then the rewrite with its comments.
@@ -63,6 +64,8 @@ fn expect_true_lines(text: Str, fit: Int?) {
       there.any(word => word is "if" | "and" | "or")
     } else if before.ends_with("the loop at ") {
       there.any(word => word is "while" | "loop")
+    } else if before.ends_with("the list at ") {
+      there.has("[")
     } else if before.ends_with("the one at ") {
       returns.has(number)
     } else if before.trim().strip_prefix("# Back from ") is some(callee) {
@@ -80,7 +83,12 @@ fn expect_true_lines(text: Str, fit: Int?) {
 }
 
 test "every line number points at the thing that it names" (seed: Int) {
-  for text in [samples.program(seed), layers.program(seed), mazes.program(seed)] {
+  for text in [
+    samples.program(seed),
+    layers.program(seed),
+    mazes.program(seed),
+    tables.program(seed, 24),
+  ] {
     for fit in [2, 99] { expect_true_lines(spread(text), fit) }
   }
 }

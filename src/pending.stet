@@ -341,7 +341,10 @@ fn operations_on(target: Str, returned: Expr) -> List<Operation> {
   }
 
   if returned is :call(call) { fail Obstacle.passed_to(call.callee) }
-  :apply(operator, operands, _) = returned else return []
+  :apply(operator, operands, line) = returned else return []
+
+  // Hoisting left this in place of a long list.
+  if operator is :reverse_onto and line == 0 { fail Obstacle.operator(:list) }
   at = operands.find_where(operand => syntax.variables_in(operand).has(target))
     else panic("it's read")
   outer = outermost(operator, operands, at)

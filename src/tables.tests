@@ -4,6 +4,7 @@ import ./checker
 import ./comparison
 import ./explanation
 import ./machine
+import ./syntax { Program }
 import ./translator { translate }
 
 // In these, C is a call of a helper or of f itself, and K is the item's position.
@@ -35,7 +36,7 @@ const places: List<Text> = [
 ]
 
 // The items follow a short pattern, so a longer list is only more of the same.
-fn program(seed: Int, length: Int) -> Text {
+pub fn program(seed: Int, length: Int) -> Text {
   var rng = random.new(seed)
   pattern = List.filled_by(1 + rng.below(4), _ => {
     items[rng.below(items.size)].replace("C", ["cell(K)", "cell(K)", "f(0)"][rng.below(3)])
@@ -78,4 +79,26 @@ test "a long list's items are evaluated in order, fitted or not" (seed: Int) {
     expect (text, fit, comparison.verdict(original, rewritten) is :agree | :errors_differ)
       == (text, fit, true)
   }
+}
+
+// f's list is on line 2. It has `count` calls of `callee`, and a number at each end.
+fn table_of(count: Int, callee: Str) -> Program {
+  list = List.filled_by(count, at => "{callee}({at})").join(", ")
+  checker.read_program("fn f(n) \{ (\n[7, {list}, 8]) } fn g(n) \{ h(n) } fn h(n) \{ n }")
+}
+
+test "a list is gathered only if it would need more than 16 temporaries" {
+  (callee, fit) = each(("f", 9), ("f", 2), ("g", 2))
+  expect translate(table_of(16, callee), fit).text.contains(", t15, t16, 8]")
+  expect translate(table_of(17, callee), fit).text.contains("reverse_onto(t1, [])")
+}
+
+test "the explanation says what a gathered list is, and that it's what waits for the last call" {
+  source = table_of(17, "f")
+  expect explanation.explain(source, translate(source)).contains("""
+      line 2: f(16)
+        Frame: an accumulator can't stand for the pending list.
+        It saves t1, and resumes at step 17.
+        Here t1 is the items so far of the list at line 2, last first.
+    """)
 }

@@ -307,6 +307,145 @@ proof fn others_wait(
   }
 }
 
+// Whether going on from run `a` to run `b` has evaluated the items whose outcome is `whole`, and
+// left them in `name`, last first.
+spec fn has_gathered(scope: Scope, a: Run, whole: Outcome, b: Run, name: Text) -> Bool {
+  if a.control is not :onward { return b == a }
+  b.lines == a.lines + whole.lines
+    and if whole.value() is some(things) {
+      b.control is :onward
+        and agree(scope, a.world, b.world)
+        and b.world.get(name) == :list(things.items().reversed())
+    } else {
+      b.control == :ended(whole.ending)
+    }
+}
+
+spec fn gathers(
+  scope: Scope,
+  before: [Statement],
+  items: [Expr],
+  after: [Statement],
+  name: Text,
+) -> Bool {
+  every start: Run, turns: Int {
+    spec a = execute_all(before, start, turns)
+    has_gathered(scope, a, evaluate_all(items, a.world), execute_all(after, start, turns), name)
+  }
+}
+
+proof fn gathering_starts(scope: Scope, before: [Statement], name: Text, line: Int) {
+  require not scope.has(name)
+
+  spec last = Statement { line, action: :assign([name], [applied(:list, [])]) }
+  claim gathers(scope, before, [], before + [last], name)
+
+  prove every start: Run, turns: Int {
+    execute_all(before + [last], start, turns)
+      == after_assigning(execute_all(before, start, turns), name, applied(:list, []))
+  } by {
+    executes_assignment(last, name, applied(:list, []), execute_all(before, start, turns), turns)
+  }
+}
+
+proof fn one_more_is_gathered(
+  scope: Scope,
+  larger: Scope,
+  before: [Statement],
+  done: [Expr],
+  middle: [Statement],
+  item: Expr,
+  after: [Statement],
+  rest: Expr,
+  name: Text,
+  line: Int,
+) {
+  require grows(scope, larger), is_in(larger, name), not scope.has(name)
+
+  spec longer = applied(:cons, [rest, :variable(name)])
+  spec last = Statement { line, action: :assign([name], [longer]) }
+  spec applies = stays_in(scope, item)
+    and gathers(scope, before, done, middle, name)
+    and lifts(larger, middle, item, after, rest)
+  claim if applies { gathers(scope, before, done + [item], after + [last], name) }
+
+  if applies {
+    prove every start: Run, turns: Int {
+      spec a = execute_all(before, start, turns)
+      spec end = execute_all(after + [last], start, turns)
+      has_gathered(scope, a, evaluate_all(done + [item], a.world), end, name)
+    } by {
+      spec c = execute_all(after, start, turns)
+      executes_last(after, last, start, turns)
+      executes_assignment(last, name, longer, c, turns)
+      item_is_gathered(
+        scope,
+        larger,
+        done,
+        item,
+        rest,
+        name,
+        execute_all(before, start, turns),
+        execute_all(middle, start, turns),
+        c,
+      )
+    }
+  }
+}
+
+proof fn item_is_gathered(
+  scope: Scope,
+  larger: Scope,
+  done: [Expr],
+  item: Expr,
+  rest: Expr,
+  name: Text,
+  a: Run,
+  b: Run,
+  c: Run,
+) {
+  require grows(scope, larger), is_in(larger, name), not scope.has(name), stays_in(scope, item)
+  require has_gathered(scope, a, evaluate_all(done, a.world), b, name)
+  require splits(larger, b, evaluate(item, b.world), c, evaluate(rest, c.world))
+
+  spec longer = applied(:cons, [rest, :variable(name)])
+  spec end = after_assigning(c, name, longer)
+  claim has_gathered(scope, a, evaluate_all(done + [item], a.world), end, name)
+
+  evaluates_last(done, item)
+  running.evaluates_alike(scope, item, a.world, b.world)
+  evaluates_last([rest], :variable(name))
+  evaluates_last([], rest)
+  meaning.value_of_operation(:cons, [rest, :variable(name)], c.world)
+  prove evaluate(longer, c.world).lines == evaluate(rest, c.world).lines
+  if evaluate_all(done, a.world).value() is some(things)
+      and evaluate(item, a.world).value() is some(thing) {
+    prove (things.items() + [thing]).reversed() == [thing] + things.items().reversed()
+  }
+}
+
+proof fn gathering_lifts(
+  scope: Scope,
+  before: [Statement],
+  items: [Expr],
+  after: [Statement],
+  name: Text,
+) {
+  spec turned = applied(:reverse_onto, [:variable(name), applied(:list, [])])
+  claim if gathers(scope, before, items, after, name) {
+    lifts(scope, before, applied(:list, items), after, turned)
+  }
+
+  prove every world: World, things: [meaning.Thing] {
+    if world.get(name) == :list(things.reversed()) {
+      evaluate(turned, world) == Outcome { ending: :gives(:list(things)) }
+    }
+  } by {
+    meaning.value_of_operation(:reverse_onto, [:variable(name), applied(:list, [])], world)
+    prove things.reversed().reversed() == things
+  }
+}
+
 // A block that assigns the operand to the temporary leaves its value there.
 proof fn block_gives(
   scope: Scope,
