@@ -273,7 +273,6 @@ fn Hoister.gathered(edit self, items: [Expr], line: Int, edit out: List<Statemen
   proof gathering_starts(old @names.taken, out, name, line)
   out.push(Statement { line, action: :assign([name], [applied(:list, [])]) })
   for at, item in items {
-    invariant grows(old @names.taken, @names.taken) and is_in(@names.taken, name)
     invariant if every each in items { fits(old @names.taken, each) } {
       gathers(old @names.taken, old out, items[..at], out, name)
     }

@@ -121,7 +121,6 @@ proof fn flag_follows(
   prove completed_if_flagged(variables, done, world) == completed(variables, done, world)
   if after(updates, world) is some(later) {
     spec flagged = later.set(flag, :integer(1))
-    prove after([last], later) == some(flagged)
     prove completed(variables, r, flagged) == completed(variables, r, later)
     prove every expr: Expr {
       if ignores(expr, variables) { evaluate(expr, later) == evaluate(expr, flagged) }

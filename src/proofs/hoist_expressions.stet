@@ -376,7 +376,6 @@ proof fn one_more_is_gathered(
       has_gathered(scope, a, evaluate_all(done + [item], a.world), end, name)
     } by {
       spec c = execute_all(after, start, turns)
-      executes_last(after, last, start, turns)
       executes_assignment(last, name, longer, c, turns)
       item_is_gathered(
         scope,
@@ -434,15 +433,6 @@ proof fn gathering_lifts(
   spec turned = applied(:reverse_onto, [:variable(name), applied(:list, [])])
   claim if gathers(scope, before, items, after, name) {
     lifts(scope, before, applied(:list, items), after, turned)
-  }
-
-  prove every world: World, things: [meaning.Thing] {
-    if world.get(name) == :list(things.reversed()) {
-      evaluate(turned, world) == Outcome { ending: :gives(:list(things)) }
-    }
-  } by {
-    meaning.value_of_operation(:reverse_onto, [:variable(name), applied(:list, [])], world)
-    prove things.reversed().reversed() == things
   }
 }
 
