@@ -27,8 +27,7 @@
 - If both runs print the same lines and then fail with different messages, line numbers aside,
   `compare` ends with `Both versions fail after the same lines, but with different errors.` It still
   exits with 0.
-- Integers have no size limit. A regrouped product may be slower than the original, as when it grows
-  large before it meets a 0.
+- A regrouped product may be slower than the original, as when it grows large before it meets a 0.
 - A long `return` may be copied into each branch that leads to it, though that makes a rewrite slow.
 - LF, CR LF and a lone CR are each one line end, in any mix, for comments, statements and line
   numbers alike. The call that's given to `run` or `compare` may end with one too.
@@ -68,8 +67,8 @@
   The return of 0 that's implied at a function's end is on the line of its closing brace.
 - When the explanation says that an accumulator can't "add a way to fail", it may still fail where
   the call's arguments were about to, with its own error.
-- A rewritten program copies each list item at most one extra time. That's why it says
-  `if suffix { xs ++ suffix } else { xs }`, unless xs is written out in brackets.
+- A rewritten program may copy a list item once more each time that it passes through an accumulator.
+  To keep to that, it says `if suffix { xs ++ suffix } else { xs }`, unless xs is written out in brackets.
 - A list is gathered if more than 16 of its items, up to the last with a call that doesn't stay real,
   are anything but a number or a variable. That copies each item once, and takes no extra turn.
 - An error in a rewritten run gives a line of the rewritten text.
