@@ -390,6 +390,18 @@ test "a call in an accumulator's update gets a frame, and a temporary for its va
     """
 }
 
+test "a conditional with one side that became a jump is explained by its other side" {
+  source = `fn h(n) { n } fn g(n) { h(n) } fn f(n) { (n and f(n - 1)) + g(n) }`
+  expect explained(source, 2).lines().filter(line => line.contains("Here "))
+    == ["    Here t2 is g(n).", "    Here t1 is n."]
+}
+
+test "a name that's given to a second temporary is explained as that one" {
+  source = `fn h(n) { n } fn g(n) { h(n) } fn f(n) { print [n + 1, g(n)]; if n { return if n > 1 { f(0) } else { f(1) } } }`
+  expect explained(source, 2).lines().filter(line => line.contains("Here "))
+    == ["    Here t1 is n + 1."]
+}
+
 test "the shared loop's section covers each call that's no longer real, as it's printed" (
   seed: Int,
 ) {

@@ -45,6 +45,8 @@ test "bad input exits with 2" with scenarios {
     expect run_command("run -", input: [255]) == refusal(2, "- isn't UTF-8")
     expect run_command("run -", input: "\nfn f() \{ x }")
       == refusal(2, "-:2: x may have no value here")
+    expect run_command("rewrite -", input: "fn f(n) \{\n  if n > 0 \{ r = f(n - 1) }\n  r + 1\n}\n")
+      == refusal(2, "-:3: r may have no value here")
     expect run_command("run -") == refusal(2, "can't run main(): there's no function named main")
     expect run_command("run tour.rec --stack -1").exit_code == 2
   })
@@ -593,6 +595,219 @@ test "a conditional is said to be on the line of its own if" with scenarios {
     rewritten = run_command("rewrite -", input: source).stdout
     expect rewritten.lines().filter_map(line => line.trim().strip_prefix("# After the if at line "))
       == ["5.", "6."]
+  })
+}
+
+test "a gathered list isn't taken for the programmer's own reverse_onto" with scenarios {
+  source = """
+    fn rows(n) \{
+      if n == 0 \{ return [] }
+      [n + 1, n + 2, n + 3, n + 4, n + 5, n + 6, n + 7, n + 8, n + 9, n + 10, n + 11, n + 12, n + 13, n + 14, n + 15, n + 16,
+        rows(n - 1)]
+    }
+    fn flip(n) \{
+      if n == 0 \{ return [] }
+      reverse_onto(flip(n - 1), [])
+    }
+    """
+
+  with_tool(() => {
+    expect run_command("explain -", input: source) == CommandResult {
+      stdout: """
+        rows calls itself.
+          line 4: rows(n - 1)
+            Frame: an accumulator can't stand for the pending list.
+            It saves t1, and resumes at step 1.
+            Here t1 is the items so far of the list at line 3, last first.
+
+        flip calls itself.
+          line 8: flip(n - 1)
+            Frame: an accumulator can't stand for the pending 'reverse_onto'.
+            It saves no variables, and resumes at step 1.
+
+        """,
+    }
+  })
+}
+
+test "a call in the shared loop is a jump if its value is only passed along" with scenarios {
+  source = """
+    fn tax(n) \{ n / 5 }
+    fn gross(n) \{ n + tax(n) }
+    fn price(n) \{
+      p = gross(n * 10)
+      q = p
+      q
+    }
+    """
+
+  with_tool(() => {
+    expect run_command("rewrite - --fit 2", input: source) == CommandResult {
+      stdout: """
+        fn tax(n) \{
+          return n / 5
+        }
+
+        fn gross(n) \{
+          return n + tax(n)
+        }
+
+        fn shared_loop(step, arguments) \{
+          n, result = 0, 0
+          stack = [[5]]
+          loop \{
+            # Start of tax.
+            if step == 0 \{
+              result = n / 5
+              step = head(head(stack))
+            }
+            # Start of gross.
+            if step == 1 \{
+              stack = [3, n] :: stack
+              step = 0
+            }
+            # Start of price.
+            if step == 2 \{
+              n = n * 10
+              step = 1
+            }
+            # Back from tax, called at line 2.
+            if step == 3 \{
+              [_, n] = head(stack)
+              stack = tail(stack)
+              t1 = result
+              result = n + t1
+              step = head(head(stack))
+            }
+            # Entry to price.
+            if step == 4 \{
+              [n] = arguments
+              step = 2
+            }
+            # The first call has returned.
+            if step == 5 \{
+              return result
+            }
+          }
+        }
+
+        fn price(n) \{
+          return shared_loop(4, [n])
+        }
+
+        """,
+    }
+
+    expect run_command("explain - --fit 2", input: source) == CommandResult {
+      stdout: """
+        To fit in 2 calls, tax, gross and price share the loop in shared_loop.
+          line 2: tax(n)
+            Frame: a real call wouldn't fit.
+            It saves n, and resumes at step 3.
+          line 4: gross(n * 10)
+            Jump: it's the last thing that price does.
+
+        Not recursive, and so not changed: tax and gross.
+
+        """,
+    }
+  })
+}
+
+test "a flagged return works out its value just once" with scenarios {
+  source = """
+    fn total(xs) \{ if tail(xs) == [] \{ head(xs) } else \{ head(xs) + total(tail(xs)) } }
+    """
+
+  with_tool(() => {
+    expect run_command("rewrite -", input: source) == CommandResult {
+      stdout: """
+        fn total(xs) \{
+          sum = 0
+          waiting = 0
+          loop \{
+            if tail(xs) == [] \{
+              value = head(xs)
+              return if waiting \{ sum + value } else \{ value }
+            } else \{
+              t1 = head(xs)
+              sum = sum + t1
+              waiting = 1
+              xs = tail(xs)
+            }
+          }
+        }
+
+        """,
+    }
+  })
+}
+
+test "adding nothing to a list still fails, after the same lines" with scenarios {
+  source = """
+    fn add(a, b) \{ if b == 0 \{ a } else \{ 0 + add(a, b - 1) } }
+    fn main() \{
+      print add([5], 0), add(5, 3)
+      print add([5], 1)
+    }
+    """
+
+  with_tool(() => {
+    failing = run_command("run - --rewritten", input: source)
+    expect (failing.exit_code, failing.stdout) == (1, "[5] 5\n")
+    expect failing.stderr.contains("integers")
+  })
+}
+
+test "explain names the return that's in doubt, for a list or an integer" with scenarios {
+  source = """
+    fn upto(n) \{
+      if n > 0 \{ return upto(n - 1) ++ [n] }
+    }
+    fn mixed(n, x) \{
+      if n == 0 \{ return x }
+      if n % 2 \{ return n :: mixed(n - 1, x) }
+      1 + mixed(n - 1, x)
+    }
+    """
+
+  with_tool(() => {
+    expect run_command("explain -", input: source) == CommandResult {
+      stdout: """
+        upto calls itself.
+          line 2: upto(n - 1)
+            Frame: an accumulator would need a list from every return, and the one at line 3 may give something else.
+            It saves n, and resumes at step 1.
+
+        mixed calls itself.
+          line 6: mixed(n - 1, x)
+            Accumulator: prefix = n :: prefix, and then a jump.
+            Doing that before the call can't print anything or add a way to fail.
+          line 7: mixed(n - 1, x)
+            Frame: an accumulator would need an integer from every return, and the one at line 5 may give something else.
+            It saves prefix, and resumes at step 1.
+
+        """,
+    }
+  })
+}
+
+test "compare gives no verdict if only the rewrite runs out of steps" with scenarios {
+  source = """
+    fn double(xs, n) \{ if n == 0 \{ xs } else \{ double(xs ++ xs, n - 1) } }
+    fn main() \{ print 1; head(double([7], 14)) }
+    """
+
+  with_tool(() => {
+    expect run_command("compare - --steps 8208", input: source) == CommandResult {
+      exit_code: 1,
+      stdout: """
+        original:  call depth 16, printed 1 line, returned 7
+        rewritten: call depth 2, printed 1 line, ran out of steps
+
+        """,
+      stderr: "loopify: no verdict, since a run was cut short\n",
+    }
   })
 }
 
