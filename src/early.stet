@@ -7,7 +7,13 @@ import ./names { Names, Reserved }
 import ./pending { Decision }
 import ./syntax { Expr, Function, Site, Statement }
 
-type Mover { members: Set<Text>, in_loop: read Set<Text>, has_suffix: Bool, names: Names }
+type Mover {
+  members: Set<Text>,
+  in_loop: read Set<Text>,
+  has_suffix: Bool,
+  names: Names,
+  added: List<Text> = [],  // the temporaries, for the member that's being readied
+}
 
 pub fn evaluate_calls_first(
   edit members: List<Function>,
@@ -24,7 +30,10 @@ pub fn evaluate_calls_first(
     names: names.avoiding_variables_of(members, reserved),
   }
 
-  for edit member in members { member.body = mover.block(member.body, edit decisions) }
+  for edit member in members {
+    member.body = mover.block(member.body, edit decisions)
+    for name in replace(edit mover.added, []) { member.temporaries[name] = :value }
+  }
 }
 
 fn Mover.block(
@@ -63,6 +72,7 @@ fn Mover.block(
 fn Mover.settled(edit self, value: Expr, edit out: List<Statement>) -> Expr {
   call = calls.in_expr(value).first_where(call => @in_loop.has(call.callee)) else return value
   name = @names.temporary()
+  @added.push(name)
   out.push(Statement { line: call.site.line, action: :assign([name], [value]) })
   :variable(name)
 }

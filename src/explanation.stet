@@ -3,7 +3,7 @@ import ./calls
 import ./fitting { SharedLoop }
 import ./pending { Obstacle, Plan }
 import ./printer { expr_text }
-import ./syntax { Call, Function, Program, Site }
+import ./syntax { Call, Expr, Function, Program, Site }
 import ./translator { RewrittenGroup, Translation }
 
 // What a temporary stands for, in words that can follow "t1 is", and the variables that those name.
@@ -52,7 +52,7 @@ fn calls_text(group: RewrittenGroup) -> Text {
   members = Set.of(group.source.names())
   var out = ""
   for index, member in group.source.members {
-    temporaries = temporaries_of(member, group.hoisted[index])
+    temporaries = meanings_of_temporaries(member, group.hoisted[index])
     var explained = Set<Text>()
     for call in calls.in_block(member.body) {
       if not members.has(call.callee) { continue }
@@ -67,27 +67,37 @@ fn calls_text(group: RewrittenGroup) -> Text {
   out
 }
 
-// The variables that hoisting added. In the shared loop, accumulators are parameters by then.
-fn temporaries_of(member: Function, hoisted: Function) -> Map<Text, Meaning> {
-  var own = Set.of(hoisted.parameters), meanings = Map<Text, Meaning>()
-  syntax.each_statement(member.body, statement => own.extend(statement.targets()))
+fn meanings_of_temporaries(member: Function, hoisted: Function) -> Map<Text, Meaning> {
   as_written = Map.of(calls.in_block(member.body), call => (call.site, printer.call_text(call)))
-  syntax.each_statement(hoisted.body, statement => {
-    if statement.action is :assign([target], [value]) and not own.has(target) {
-      // Only the one that gathers a long list is made from itself.
-      meanings[target] = if syntax.variables_in(value).has(target) {
-        Meaning { words: "the items so far of the list at line {statement.line}, last first" }
-      } else if meanings.has(target) {
-        Meaning { words: "the value of a conditional at line {statement.line}" }
-      } else if value is :call(call) {
-        Meaning { words: as_written[Site { ..call.site, copy_number: 0 }] }
-      } else {
-        Meaning { words: expr_text(value), mentioned: syntax.variables_in(value) }
+  var meanings = Map<Text, Meaning>()
+  for name, values in values_of_temporaries(hoisted) {
+    // In the shared loop, one side of a conditional may have become a jump. Its temporary then has
+    // just the other side's value, and is explained by that.
+    meanings[name] = match (hoisted.temporaries[name], values[..]) {
+      (:gathered_list(line), _) => Meaning {
+        words: "the items so far of the list at line {line}, last first",
       }
+      (:conditional(line), [_, _]) => Meaning { words: "the value of a conditional at line {line}" }
+      (_, [:call(call)]) => Meaning { words: as_written[Site { ..call.site, copy_number: 0 }] }
+      (_, [value]) => Meaning { words: expr_text(value), mentioned: syntax.variables_in(value) }
+      else => panic("any other temporary is assigned once")
+    }
+  }
+
+  meanings
+}
+
+// These are read from the function, since the shared loop may lift calls out of a temporary's
+// value.
+fn values_of_temporaries(function: Function) -> Map<Text, List<Expr>> {
+  var values = Map<Text, List<Expr>>()
+  syntax.each_statement(function.body, statement => {
+    if statement.action is :assign([target], [value]) and function.temporaries.has(target) {
+      values.get_or_insert(target, []).push(value)
     }
   })
 
-  meanings
+  values
 }
 
 // Returns the lines, and the variables that they name. Any temporary in a frame's reason is among

@@ -8,12 +8,17 @@ import ./calls { Group }
 import ./meaning { Outcome, World, evaluate, evaluate_all }
 import ./names { Names, Reserved }
 import ./running { Run, Scope, agree, are_alike, execute, execute_all, is_in, stays_in }
-import ./syntax { Action, Call, Expr, Function, Operator, Statement, applied }
+import ./syntax { Action, Call, Expr, Function, Operator, Statement, Temporaries, applied }
 
 // A list that would need more temporaries than this is gathered in just one.
 const max_list_temporaries = 16
 
-type Hoister { callees: Set<Text>, copies_returns: Bool, names: Names }
+type Hoister {
+  callees: Set<Text>,
+  copies_returns: Bool,
+  names: Names,
+  temporaries: Temporaries = Map(),  // of the function that's being hoisted
+}
   claim every method { grows(old @names.taken, @names.taken) }
 
 pub fn hoisted(group: Group, reserved: Reserved? = none) -> List<Function> {
@@ -73,9 +78,10 @@ pub spec fn does_the_same(function: Function, source: Function) -> Bool {
 fn Hoister.function(edit self, member: Function) -> Function {
   claim if block_fits(old @names.taken, member.body) { does_the_same(result, member) }
 
+  @temporaries = member.temporaries
   var body = @block(member.body)
   @add_return(edit body, syntax.integer(0), member.last_line)
-  Function { ..member, body }
+  Function { ..member, body, temporaries: replace(edit @temporaries, Map()) }
 }
 
 fn Hoister.must_lift(self, expr: Expr) -> Bool {
@@ -270,6 +276,7 @@ fn Hoister.gathered(edit self, items: [Expr], line: Int, edit out: List<Statemen
   }
 
   name = @names.temporary()
+  @temporaries[name] = :gathered_list(line)
   proof gathering_starts(old @names.taken, out, name, line)
   out.push(Statement { line, action: :assign([name], [applied(:list, [])]) })
   for at, item in items {
@@ -315,13 +322,14 @@ fn Hoister.kept(edit self, take value: Expr, edit out: List<Statement>) -> Expr 
   claim is_settled(@names.taken, result)
 
   name = @names.temporary()
+  @temporaries[name] = :value
   proof keeping_lifts(old @names.taken, out, value, name)
   out.push(syntax.assignment(name, value))
   :variable(name)
 }
 
-// Turns an operator that may skip a lifted call into an `if`. That and its assignments get the
-// operator's line, for the comments and the explanation.
+// Turns an operator that may skip a lifted call into an `if`. That gets the operator's line, for
+// the loop's comments.
 fn Hoister.conditional(
   edit self,
   operator: Operator,
@@ -336,6 +344,7 @@ fn Hoister.conditional(
   }
 
   name = @names.temporary()
+  @temporaries[name] = :conditional(line)
   spec scope = @names.taken
   var yes = List<Statement>(), no = List<Statement>(), condition = Expr.variable(name)
   if operator is :choose {

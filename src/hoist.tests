@@ -23,6 +23,12 @@ test "an operand that fails does so before a later call prints" {
     and error.starts_with("error")
 }
 
+test "each temporary is recorded with what it stands for" {
+  source = "fn f(x) \{\n  print x and f(0)\n  [{"-x, ".repeat(16)}f(1)]\n}"
+  expect hoisted(calls.groups(checker.read_program(source))[0])[0].temporaries
+    == Temporaries.of_pairs([("t1", :conditional(2)), ("t2", :gathered_list(3)), ("t3", :value)])
+}
+
 test "a final call is found behind a condition or a variable" {
   expect hoisted_body(`fn f(x) { x and f(0) }`) == `t1 = x if t1 { return f(0) } else { return t1 }`
   expect hoisted_body(`fn f(x) { if x { x = f(0) }; x }`)

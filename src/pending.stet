@@ -9,7 +9,7 @@ part proofs/pending
 import ./knowledge { Facts, Kind, Knowledge }
 import ./meaning { Outcome, Thing, World, evaluate, value_of }
 import ./routes { Leg }
-import ./syntax { Call, Expr, Function, Operator, Site, applied }
+import ./syntax { Call, Expr, Function, Operator, Site, Temporaries, applied }
 
 // One thing that's done to the call's value r.
 pub type Operation =
@@ -126,7 +126,7 @@ fn Planner.decide(self, members: [Function]) -> Map<Site, Decision> {
     @knowledge.each_with_facts(member.body, (statement, facts) => {
       if statement.action is :assign([_], [:call(call)]) and names.has(call.callee) {
         decided[call.site] = if routes_after.get(call.site) is some(route) {
-          Decision.accumulate(@plan(call, route, facts)) catch obstacle {
+          Decision.accumulate(@plan(call, route, facts, member.temporaries)) catch obstacle {
             Decision.keep_frame(obstacle)
           }
         } else {
@@ -139,7 +139,7 @@ fn Planner.decide(self, members: [Function]) -> Map<Site, Decision> {
   decided
 }
 
-fn Planner.plan(self, call: Call, route: [Leg], before: Facts) -> Plan {
+fn Planner.plan(self, call: Call, route: [Leg], before: Facts, temporaries: Temporaries) -> Plan {
   // The operations are all that waits for the call.
   claim every world: World, r: Thing {
     if succeeds and is_well_formed(route) {
@@ -192,7 +192,7 @@ fn Planner.plan(self, call: Call, route: [Leg], before: Facts) -> Plan {
     has_arithmetic(result.operations) and @doubtful_lines.has(:integer)
   }
 
-  operations = operations_along(route)
+  operations = operations_along(route, temporaries)
 
   // Without a flag, the loop applies the accumulator even to the value of a call that had nothing
   // waiting for it, as in `0 + x`, and that mustn't fail.
@@ -264,7 +264,7 @@ spec fn is_well_formed(route: [Leg]) -> Bool {
 
 // Each leg has to read its own variable once, and none that an earlier leg has set, since the
 // operands will be evaluated before any of those is.
-fn operations_along(route: [Leg]) -> List<Operation> {
+fn operations_along(route: [Leg], temporaries: Temporaries) -> List<Operation> {
   claim if succeeds and is_well_formed(route) {
     every operation in result {
       if operation.operand() is some(e) { meaning.is_well_formed(e) }
@@ -304,7 +304,7 @@ fn operations_along(route: [Leg]) -> List<Operation> {
       fail Obstacle.value_reused
     }
 
-    inner = operations_on(leg.variable, leg.next)
+    inner = operations_on(leg.variable, leg.next, temporaries)
     prove every world: World, r: Thing {
       if is_well_formed(route) {
         stand_for(operations + inner, routes.followed(route[..at + 1], r, world), world, r)
@@ -321,7 +321,7 @@ fn operations_along(route: [Leg]) -> List<Operation> {
 }
 
 // Follows `returned` down to the one place where it reads `target`.
-fn operations_on(target: Str, returned: Expr) -> List<Operation> {
+fn operations_on(target: Str, returned: Expr, temporaries: Temporaries) -> List<Operation> {
   claim if succeeds and meaning.is_well_formed(returned) {
     every operation in result {
       if operation.operand() is some(e) { meaning.is_well_formed(e) }
@@ -341,14 +341,18 @@ fn operations_on(target: Str, returned: Expr) -> List<Operation> {
   }
 
   if returned is :call(call) { fail Obstacle.passed_to(call.callee) }
-  :apply(operator, operands, line) = returned else return []
-
-  // Hoisting left this in place of a long list.
-  if operator is :reverse_onto and line == 0 { fail Obstacle.operator(:list) }
+  :apply(operator, operands, _) = returned else return []
   at = operands.find_where(operand => syntax.variables_in(operand).has(target))
     else panic("it's read")
+
+  // The programmer wrote a list here, and not the operator that hoisting builds it with.
+  if operands[at] is :variable(name) and temporaries.get(name) is some(:gathered_list(_)) {
+    fail Obstacle.operator(:list)
+  }
+
+  prove if syntax.times_read(returned, target) == 1 { syntax.times_read(operands[at], target) == 1 }
   outer = outermost(operator, operands, at)
-  inner = operations_on(target, operands[at])
+  inner = operations_on(target, operands[at], temporaries)
   if inner.any(operation => operation.kind() != outer[0].kind()) {
     fail Obstacle.operator(operator)
   }

@@ -80,12 +80,24 @@ pub type Action =
 // A note is printed as a comment above its statement. One that the translator adds has no line.
 pub data Statement { action: Action, line: Int = 0, note: Text = "" }
 
+// What a variable that the translator adds stands for. A line is that of the conditional or the
+// list in the source.
+pub type Temporary =
+  | value                     // the one value that's assigned to it
+  | conditional(line: Int)    // the value of an `if`, `and` or `or`, which each side assigns
+  | gathered_list(line: Int)  // the items so far of a long list, last first
+
+pub type Temporaries = Map<Text, Temporary>
+
+// A pass that adds a temporary records it in `temporaries`. If a later pass drops its assignments,
+// the entry stays until the name is given again.
 pub data Function {
   name: Text,
   parameters: List<Text>,
   body: List<Statement>,
   line: Int = 0,
   last_line: Int = 0,  // of its closing brace
+  temporaries: Temporaries = Map(),
 }
 
 pub data Program { functions: List<Function> }
