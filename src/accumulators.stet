@@ -13,6 +13,7 @@
 //   if waiting { sum + product * r } else { r }
 part proofs/accumulators
 
+import ./choices { Choice }
 import ./meaning { Thing, World, evaluate, value_of }
 import ./names
 import ./pending { Decision, Operation, Plan }
@@ -20,11 +21,11 @@ import ./syntax { Call, Expr, Function, Site, Statement, applied, assignment, in
 
 type Role = sum | product | prefix | suffix | waiting
 
-// `starts` has each new parameter and its empty value, and `updates` what replaced pending work.
+// `starts` has each new parameter and its empty value, and `choices` each call of a member.
 pub data Accumulated {
   members: List<Function>,
   starts: Map<Text, Expr>,
-  updates: Map<Site, List<Statement>>,
+  choices: Map<Site, Choice>,
 }
 
 type Rewriter {
@@ -32,7 +33,7 @@ type Rewriter {
   decisions: read Map<Site, Decision>,
   variables: Map<Role, Text>,
   value_name: Text,  // holds what's returned, while the flag is tested
-  updates: Map<Site, List<Statement>> = Map(),
+  choices: Map<Site, Choice> = Map(),
 }
   claim are_distinct(@variables)
 
@@ -73,7 +74,7 @@ pub fn introduced(
     body: rewriter.block(member.body),
   })
 
-  Accumulated { members: rewritten, starts, updates: rewriter.updates }
+  Accumulated { members: rewritten, starts, choices: rewriter.choices }
 }
 
 fn role_of(operation: Operation) -> Role {
@@ -97,16 +98,27 @@ fn Rewriter.block(edit self, block: [Statement]) -> List<Statement> {
   var out = List<Statement>()
   for statement in block {
     action: syntax.Action = match statement.action {
-      :assign([target], [:call(call)]) if @members.has(call.callee) => {
-        if @decisions[call.site] is :accumulate(plan) {
-          // All that follows is the pending work, and its return.
-          @updates[call.site] = @flagged_updates(plan)
-          return out + @updates[call.site] + [Statement { ..statement, action: @final_call(call) }]
-        }
+      :assign([target], [:call(call)]) if @members.has(call.callee) => match @decisions[call.site] {
+        :accumulate(plan) => {
+          updates = @flagged_updates(plan)
+          @choices[call.site] = if updates.is_empty() {
+            :jump
+          } else {
+            :accumulator(updates, plan.may_fail_sooner)
+          }
 
-        :assign([target], [with_arguments(call, @variables.map((role, _) => role.empty()))])
+          // All that follows is the pending work, and its return.
+          return out + updates + [Statement { ..statement, action: @final_call(call) }]
+        }
+        :keep_frame(obstacle) => {
+          @choices[call.site] = :frame(obstacle)
+          :assign([target], [with_arguments(call, @variables.map((role, _) => role.empty()))])
+        }
       }
-      :finish(:call(call)) if @members.has(call.callee) => @final_call(call)
+      :finish(:call(call)) if @members.has(call.callee) => {
+        @choices[call.site] = :jump
+        @final_call(call)
+      }
       :finish(value) if @variables.has(:waiting) and value is :apply(_, _, _) | :call(_) => {
         // The answer names it twice.
         out.push(Statement { ..statement, action: :assign([@value_name], [value]) })

@@ -1,19 +1,19 @@
 // Says what was done with each call that's no longer real, and why, from what the passes recorded.
 import ./calls
+import ./choices { LoopWork }
 import ./fitting { SharedLoop }
-import ./pending { Obstacle, Plan }
+import ./pending { Obstacle }
 import ./printer { expr_text }
-import ./syntax { Call, Expr, Function, Program, Site }
-import ./translator { RewrittenGroup, Translation }
+import ./syntax { Call, Expr, Function, Program, Site, Statement }
+import ./translator { Translation }
 
 // What a temporary stands for, in words that can follow "t1 is", and the variables that those name.
 type Meaning { words: Text, mentioned: List<Text> = [] }
 
 pub fn explain(source: Program, translation: Translation) -> Text {
-  var sections = translation.groups
-    .sorted_by(group => group.source.members[0].line)
-    .map(group => group_text(group))
-  var changed = Set.of(translation.groups.flat_map(group => group.source.names()))
+  var sections =
+    translation.groups.sorted_by(group => group.source[0].line).map(group => group_text(group))
+  var changed = Set.of(translation.groups.flat_map(group => group.names()))
   if translation.shared is some(shared) {
     sections.push(shared_text(shared))
     changed.add_all(shared.too_deep)
@@ -32,32 +32,32 @@ fn listed(words: [Text]) -> Text {
   "{words[..words.size - 1].join(", ")} and {words[words.size - 1]}"
 }
 
-fn group_text(group: RewrittenGroup) -> Text {
-  names = group.source.names()
+fn group_text(group: LoopWork) -> Text {
+  names = group.names()
   heading = if names is [only] {
     "{only} calls itself.\n"
   } else {
-    "{listed(names)} call one another, and now share the loop in {group.merged.functions[0].name}.\n"
+    "{listed(names)} call one another, and now share the loop in {group.loop_name()}.\n"
   }
 
   heading + calls_text(group)
 }
 
 fn shared_text(shared: SharedLoop) -> Text {
-  (names, loop_name) = (listed(shared.work.source.names()), shared.work.merged.functions[0].name)
+  (names, loop_name) = (listed(shared.work.names()), shared.work.loop_name())
   "To fit in {shared.limit} calls, {names} share the loop in {loop_name}.\n{calls_text(shared.work)}"
 }
 
-fn calls_text(group: RewrittenGroup) -> Text {
-  members = Set.of(group.source.names())
+fn calls_text(work: LoopWork) -> Text {
+  members = Set.of(work.names())
   var out = ""
-  for index, member in group.source.members {
-    temporaries = meanings_of_temporaries(member, group.hoisted[index])
+  for index, member in work.source {
+    temporaries = meanings_of_temporaries(member, work.prepared[index])
     var explained = Set<Text>()
     for call in calls.in_block(member.body) {
       if not members.has(call.callee) { continue }
       out.add("  line {call.site.line}: {printer.call_text(call)}\n")
-      (choice, mentioned) = choice_lines(call, member.name, group)
+      (choice, mentioned) = choice_lines(call, member.name, work)
       for line in choice + here_lines(mentioned, temporaries, edit explained) {
         out.add("    {line}\n")
       }
@@ -67,13 +67,13 @@ fn calls_text(group: RewrittenGroup) -> Text {
   out
 }
 
-fn meanings_of_temporaries(member: Function, hoisted: Function) -> Map<Text, Meaning> {
+fn meanings_of_temporaries(member: Function, prepared: Function) -> Map<Text, Meaning> {
   as_written = Map.of(calls.in_block(member.body), call => (call.site, printer.call_text(call)))
   var meanings = Map<Text, Meaning>()
-  for name, values in values_of_temporaries(hoisted) {
-    // In the shared loop, one side of a conditional may have become a jump. Its temporary then has
+  for name, values in values_of_temporaries(prepared) {
+    // One side of a conditional may have become a jump. Its temporary then has
     // just the other side's value, and is explained by that.
-    meanings[name] = match (hoisted.temporaries[name], values[..]) {
+    meanings[name] = match (prepared.temporaries[name], values[..]) {
       (:gathered_list(line), _) => Meaning {
         words: "the items so far of the list at line {line}, last first",
       }
@@ -100,44 +100,41 @@ fn values_of_temporaries(function: Function) -> Map<Text, List<Expr>> {
   values
 }
 
-// Returns the lines, and the variables that they name. Any temporary in a frame's reason is among
-// those that it saves, since it's read after the call.
-fn choice_lines(call: Call, caller: Str, group: RewrittenGroup) -> (List<Text>, List<Text>) {
-  decision = group.decisions.get(call.site)
-  var lines = List<Text>(), mentioned = List<Text>()
-  match (group.merged.treatments[call.site], decision) {
-    (:jump, none | some(:accumulate(Plan { operations: [], .. }))) =>
-      lines.push("Jump: it's the last thing that {caller} does.")
-    (:jump, some(:accumulate(plan))) => {
-      updates = group.accumulated.updates[call.site]
-      lines.push(
-        "Accumulator: {updates.map(update => printer.statement_text(update)).join("; ")}, and then a jump."
-      )
-      lines.push(
-        if plan.may_fail_sooner {
-          "That may fail sooner than it did, but the call prints nothing, so no line is lost."
-        } else {
-          "Doing that before the call can't print anything or add a way to fail."
-        }
-      )
+// Returns the lines, and the variables that they name.
+fn choice_lines(call: Call, caller: Str, work: LoopWork) -> (List<Text>, List<Text>) {
+  match (work.merged.treatments[call.site], work.choices[call.site]) {
+    (:jump, :jump) => (["Jump: it's the last thing that {caller} does."], [])
+    (:jump, :accumulator(updates, may_fail_sooner)) => accumulator_lines(updates, may_fail_sooner)
+    (:frame(_, _), :frame(obstacle)) => frame_lines(call, reason(obstacle), work)
+    (:frame(_, _), :no_room) => frame_lines(call, "a real call wouldn't fit", work)
+    else => panic("the loop does with each call what was chosen for it")
+  }
+}
 
-      mentioned = updates
-        .flat_map(update => update.expressions())
-        .flat_map(value => syntax.variables_in(value))
-    }
-    (:frame(_, _), some(:keep_frame(obstacle))) => {
-      lines.push("Frame: {reason(obstacle)}.")
+fn accumulator_lines(updates: [Statement], may_fail_sooner: Bool) -> (List<Text>, List<Text>) {
+  done = updates.map(update => printer.statement_text(update)).join("; ")
+  promise = if may_fail_sooner {
+    "That may fail sooner than it did, but the call prints nothing, so no line is lost."
+  } else {
+    "Doing that before the call can't print anything or add a way to fail."
+  }
 
-      // Each copy of the call has a frame of its own.
-      var site = call.site
-      while group.merged.treatments.get(site) is some(:frame(resume, saved)) {
-        held = if saved.is_empty() { "no variables" } else { listed(saved) }
-        lines.push("It saves {held}, and resumes at step {resume}.")
-        mentioned.append(saved)
-        site.copy_number += 1
-      }
-    }
-    else => panic("a call gets a frame exactly when it has an obstacle")
+  mentioned =
+    updates.flat_map(update => update.expressions()).flat_map(value => syntax.variables_in(value))
+  (["Accumulator: {done}, and then a jump.", promise], mentioned)
+}
+
+// Any temporary in a frame's reason is among those that it saves, since it's read after the call.
+fn frame_lines(call: Call, why: Str, work: LoopWork) -> (List<Text>, List<Text>) {
+  var lines: List<Text> = ["Frame: {why}."], mentioned = List<Text>()
+
+  // Each copy of the call has a frame of its own.
+  var site = call.site
+  while work.merged.treatments.get(site) is some(:frame(resume, saved)) {
+    held = if saved.is_empty() { "no variables" } else { listed(saved) }
+    lines.push("It saves {held}, and resumes at step {resume}.")
+    mentioned.append(saved)
+    site.copy_number += 1
   }
 
   (lines, mentioned)
@@ -177,7 +174,6 @@ fn reason(obstacle: Obstacle) -> Text {
     :may_not_be_list(operand) =>
       "an accumulator would need {expr_text(operand)} to be a list, and it may not be"
     :doubtful_return(line, kind) => "an accumulator would need {kind.noun} from every return, and the one at line {line} may give something else"
-    :no_room => "a real call wouldn't fit"
   }
 }
 

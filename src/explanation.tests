@@ -228,13 +228,12 @@ fn expect_updates_told(text: Str, fit: Int? = none) {
   var printed = List<Text>(), groups = copy translation.groups
   if translation.shared is some(shared) { groups.push(shared.work) }
   for group in groups {
-    function =
-      translation.program.functions[translation.program.positions()[group.merged.functions[0].name]]
+    function = translation.program.functions[translation.program.positions()[group.loop_name()]]
     var updates = List<Text>()
     syntax.each_statement(function.body, statement => {
       if statement.action is :assign([target], [value])
-          and group.accumulated.starts.has(target)
-          and expr_text(value) != expr_text(group.accumulated.starts[target]) {
+          and group.starts.has(target)
+          and expr_text(value) != expr_text(group.starts[target]) {
         updates.push(printer.statement_text(statement))
       } else if not updates.is_empty() {
         printed.push(replace(edit updates, []).join("; "))

@@ -2,31 +2,30 @@
 //
 // Each recursive group first gets the accumulators that it has in its own loop. Then every call
 // that won't stay real is hoisted, as recursive ones were, and all the functions are merged.
-import ./accumulators { Accumulated }
+import ./accumulators
 import ./calls { Group }
+import ./choices { Choice, LoopWork }
 import ./depth { Depths }
 import ./early
 import ./hoist
 import ./knowledge { Knowledge }
 import ./loops
 import ./names { Names, Reserved }
-import ./pending { Decision, Plan }
-import ./routes
+import ./pending
+import ./routes { Route }
 import ./syntax { Call, Expr, Function, Program, Site, Statement }
-import ./translator { RewrittenGroup }
 
-// `work` has every function whose work the loop does, as if they were one group. Those in
-// `too_deep` now only call the loop.
-pub data SharedLoop { limit: Int, too_deep: Set<Text>, work: RewrittenGroup }
+// The functions in `too_deep` now only call the loop. It also does the work of those of their
+// callees that have no room for a real call, and those are still printed by themselves as well.
+pub data SharedLoop { limit: Int, too_deep: Set<Text>, work: LoopWork }
 
 // What the passes have made of the loop's functions so far.
 type Fitter {
   in_loop: Set<Text>,
   reserved: Reserved,
   hoisted: Map<Text, Function> = Map(),
-  decisions: Map<Site, Decision> = Map(),
   starts: Map<Text, Expr> = Map(),
-  updates: Map<Site, List<Statement>> = Map(),
+  choices: Map<Site, Choice> = Map(),
   copies: Map<Site, Int> = Map(),
 }
 
@@ -46,18 +45,22 @@ pub fn shared_loop(
   too_deep = in_loop.filter(name => depths[name] > limit)
   var fitter = Fitter { in_loop, reserved: Frozen.of(names.avoiding_variables_of(members).taken) }
   for group in groups { fitter.add(group, edit known) }
-  var hoisted = members.map(member => fitter.hoisted[member.name])
-  for edit function in hoisted { fitter.complete_calls(edit function.body) }
-  ready = fitter.with_final_calls(hoisted)
-  merged = loops.shared(function_names.fresh("shared_loop"), ready, fitter.starts, too_deep)
+  var prepared = members.map(member => fitter.hoisted[member.name])
+  for edit function in prepared { fitter.complete_calls(edit function.body) }
+  routes_after = routes.after_calls(prepared)
+  for edit function in prepared {
+    fitter.choose_for_other_calls(edit function.body, routes_after)
+  }
+
+  merged = loops.shared(function_names.fresh("shared_loop"), prepared, fitter.starts, too_deep)
   SharedLoop {
     limit,
     too_deep,
-    work: RewrittenGroup {
-      source: Group { members, is_recursive: groups.any(group => group.is_recursive) },
-      hoisted,
-      decisions: fitter.decisions,
-      accumulated: Accumulated { members: ready, starts: fitter.starts, updates: fitter.updates },
+    work: LoopWork {
+      source: members,
+      prepared,
+      starts: fitter.starts,
+      choices: fitter.choices,
       merged,
     },
   }
@@ -92,9 +95,8 @@ fn Fitter.with_accumulators(edit self, group: Group, edit known: Knowledge) -> L
   var decisions = pending.decisions(hoisted, edit known)
   early.evaluate_calls_first(edit hoisted, edit decisions, @in_loop, @reserved)
   accumulated = accumulators.introduced(hoisted, decisions, @reserved)
-  for site, decision in decisions { @decisions[site] = decision }
   for name, start in accumulated.starts { @starts[name] = start }
-  for site, updates in accumulated.updates { @updates[site] = updates }
+  for site, choice in accumulated.choices { @choices[site] = choice }
   accumulated.members
 }
 
@@ -121,27 +123,41 @@ fn Fitter.complete(edit self, edit call: Call) {
   call.site.copy_number = earlier
 }
 
-// Decides each `x = f(…)` between groups. It's final if its value is just returned, which it never
-// is where an accumulator is still to be applied.
-fn Fitter.with_final_calls(edit self, hoisted: [Function]) -> List<Function> {
-  routes_after = routes.after_calls(hoisted)
-  var decided = Map<Site, Decision>()
-  for function in hoisted {
-    syntax.each_statement(function.body, statement => {
-      if statement.action is :assign([_], [:call(call)]) and @in_loop.has(call.callee) {
-        is_final = routes_after.get(call.site) is some(route)
-          and route.all(leg => leg.next == :variable(leg.variable))
-        decided[call.site] = @decisions.get_or_insert(
-          call.site,
-          if is_final {
-            :accumulate(Plan { operations: [], may_fail_sooner: false })
-          } else {
-            :keep_frame(:no_room)
-          },
-        )
+// Makes the choice for each call between groups, which is the only kind that has none yet. If its
+// value is just returned, `x = f(…)` becomes `return f(…)`, which the loop does by a jump.
+fn Fitter.choose_for_other_calls(
+  edit self,
+  edit block: List<Statement>,
+  routes_after: Map<Site, Route>,
+) {
+  for at in 0..block.size {
+    edit action = block[at].action
+    match edit action {
+      :finish(:call(call)) if @needs_choice(call) => @choices[call.site] = :jump
+      :assign([_], [:call(call)]) if @needs_choice(call) => {
+        if routes_after.get(call.site) is some(route) and is_only_returned(route) {
+          @choices[call.site] = :jump
+          action = :finish(:call(copy call))
+        } else {
+          @choices[call.site] = :no_room
+        }
       }
-    })
-  }
+      :branch(_, yes, no) => {
+        @choose_for_other_calls(edit yes, routes_after)
+        @choose_for_other_calls(edit no, routes_after)
+      }
+      :repeat(_, body) => @choose_for_other_calls(edit body, routes_after)
+      else => {}
+    }
 
-  accumulators.introduced(hoisted, decided).members
+    // Whatever follows was only there to carry the values of calls that are now final.
+    if not syntax.falls_through(block[..=at]) { return block.truncate(at + 1) }
+  }
 }
+
+fn Fitter.needs_choice(self, call: Call) -> Bool {
+  @in_loop.has(call.callee) and not @choices.has(call.site)
+}
+
+// This is never so in a group with an accumulator, since its returns have that still to apply.
+fn is_only_returned(route: Route) -> Bool { route.all(leg => leg.next == :variable(leg.variable)) }

@@ -23,7 +23,7 @@ fn for_each_limit(text: Str, check: fn(Versions)) {
 // The fitted program gets a stack of just `limit` calls. Only an accumulator may change which error
 // a failing run ends with.
 fn Versions.expect_same_runs(self, starts: [Text]) {
-  uses_accumulator = @plain.groups.any(group => not group.accumulated.starts.is_empty())
+  uses_accumulator = @plain.groups.any(group => not group.starts.is_empty())
   for call in starts {
     start = checker.read_expression(call, @source)
     original = comparison.record(@source, start, machine.Limits { steps: 2_000 })
@@ -68,7 +68,7 @@ test "the layered programs are deep, mostly return, and use every kind of accumu
   expect endings.any(ending => ending.starts_with("error"))
   shared = sources.filter_map(source => translate(source, 2).shared)
   for role in ["sum", "product", "prefix", "suffix"] {
-    expect shared.any(each_loop => each_loop.work.accumulated.starts.has(role))
+    expect shared.any(each_loop => each_loop.work.starts.has(role))
   }
 }
 
@@ -134,16 +134,20 @@ test "only what's too deep changes, and just the calls that fit stay real" (seed
   })
 }
 
-fn RewrittenGroup.choice_at(self, site: Site) -> Text {
+fn LoopWork.choice_at(self, site: Site) -> Text {
   if @merged.treatments[site] is :frame(_, _) { return "frame" }
-  "{@accumulated.updates.get(site)?.size else 0} updates and a jump"
+  if @choices[site] is :accumulator(updates, _) {
+    "{updates.size} updates and a jump"
+  } else {
+    "jump"
+  }
 }
 
 test "a call within a group keeps its jump, accumulator or frame" (seed: Int) {
   for_each_limit(layers.program(seed), versions => {
     shared = versions.fitted.shared else return
     for group in versions.plain.groups {
-      if not shared.work.source.names().has(group.source.members[0].name) { continue }
+      if not shared.work.names().has(group.source[0].name) { continue }
       for site, _ in group.merged.treatments {
         expect shared.work.choice_at(site) == group.choice_at(site)
       }

@@ -125,7 +125,7 @@ fn mentions(expr: Expr, name: Str) -> Bool {
 // it.
 fn frames_in(source: Str, fit: Int? = none) -> List<Text> {
   translation = translator.translate(checker.read_program(source), fit)
-  loop_names = translation.groups.map(group => group.merged.functions[0].name) + ["shared_loop"]
+  loop_names = translation.groups.map(group => group.loop_name()) + ["shared_loop"]
   parser.parse(translation.text).functions
     .filter(function => loop_names.has(function.name))
     .flat_map(function => frames_of(function))

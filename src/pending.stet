@@ -80,7 +80,6 @@ pub type Obstacle =
   | may_fail_before_printing(Expr)
   | may_not_be_list(Expr)
   | doubtful_return(line: Int, Kind)
-  | no_room  // It isn't recursive, but the stack is too small for it.
 
 // The outermost operation is first. If there are none, the call is final. A call sets a flag if
 // arithmetic waits for it, and the group may return a list.

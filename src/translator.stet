@@ -1,8 +1,9 @@
 // Runs the passes over each recursive group, and puts the program back together.
 import ./accumulators
 import ./acyclic
-import ./calls { Group }
+import ./calls
 import ./checker
+import ./choices { LoopWork }
 import ./depth { Depths }
 import ./fitting { SharedLoop }
 import ./hoist
@@ -12,25 +13,16 @@ import ./names { Names }
 import ./parser
 import ./pending
 import ./printer
-import ./syntax { Function, Mistake, Program, Site }
+import ./syntax { Function, Mistake, Program }
 
 // `program` is read back from `text`, so what runs is what the programmer is shown. `groups` has
-// those whose own loops are printed.
+// the recursive groups whose own loops are printed.
 pub data Translation {
   text: Text,
   program: Program,
   depths: Depths,
-  groups: List<RewrittenGroup>,
+  groups: List<LoopWork>,
   shared: SharedLoop?,
-}
-
-// What each pass made of a recursive group.
-pub data RewrittenGroup {
-  source: Group,
-  hoisted: List<Function>,
-  decisions: Map<Site, pending.Decision>,
-  accumulated: accumulators.Accumulated,
-  merged: loops.Merged,
 }
 
 // The loops add a few levels, which takes code that was just shallow enough over the limit.
@@ -63,7 +55,7 @@ pub fn translate(source: Program, fit: Int? = none) -> Translation {
   if fit is some(limit) {
     plain_depths = depth.of_functions(assembled(source, groups, none))
     shared = fitting.shared_loop(source, plain_depths, limit, edit known, edit function_names)
-    groups.retain(group => plain_depths[group.source.members[0].name] <= limit)
+    groups.retain(group => plain_depths[group.source[0].name] <= limit)
   }
 
   text = printer.program_text(assembled(source, groups, shared))
@@ -80,8 +72,8 @@ fn rewritten_groups(
   source: Program,
   edit known: Knowledge,
   edit function_names: Names,
-) -> List<RewrittenGroup> {
-  var groups = List<RewrittenGroup>()
+) -> List<LoopWork> {
+  var groups = List<LoopWork>()
   for group in calls.groups(source) {
     hoisted = hoist.hoisted(group)
     known.add(hoisted, group.is_recursive)
@@ -89,18 +81,24 @@ fn rewritten_groups(
     decisions = pending.decisions(hoisted, edit known)
     accumulated = accumulators.introduced(hoisted, decisions)
     merged = loops.merged(accumulated.members, accumulated.starts, edit function_names)
-    groups.push(RewrittenGroup { source: group, hoisted, decisions, accumulated, merged })
+    groups.push(LoopWork {
+      source: group.members,
+      prepared: accumulated.members,
+      starts: accumulated.starts,
+      choices: accumulated.choices,
+      merged,
+    })
   }
 
   groups
 }
 
 // Each loop stands before the first function that enters it.
-fn assembled(source: Program, groups: [RewrittenGroup], shared: SharedLoop?) -> Program {
+fn assembled(source: Program, groups: [LoopWork], shared: SharedLoop?) -> Program {
   var replacements = Map<Text, List<Function>>()
   for group in groups {
-    for name in group.source.names() { replacements[name] = [] }
-    replacements[group.source.members[0].name] = group.merged.functions
+    for name in group.names() { replacements[name] = [] }
+    replacements[group.source[0].name] = group.merged.functions
   }
 
   if shared is some(fitted) {

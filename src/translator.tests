@@ -13,7 +13,7 @@ import ./sums
 fn expect_same_runs(text: Str, starts: [Str]) {
   source = checker.read_program(text)
   translation = translate(source)
-  uses_accumulator = translation.groups.any(group => not group.accumulated.starts.is_empty())
+  uses_accumulator = translation.groups.any(group => not group.starts.is_empty())
   for start in starts {
     var expected = samples.observe(source, start, steps: 2_000) else continue
     actual =
@@ -151,7 +151,7 @@ test "every way out of an inner loop behaves the same, beside calls of every kin
 
 test "a frame holds only variables that may still be read" (seed: Int) {
   for group in translate(checker.read_program(samples.program(seed))).groups {
-    for site, live in flow.live_after_calls(group.accumulated.members) {
+    for site, live in flow.live_after_calls(group.prepared) {
       expect group.merged.treatments[site] is :frame(_, saved) and saved.all(name => live.has(name))
     }
   }
@@ -162,8 +162,7 @@ test "the random programs use every kind of accumulator, and frames beside them"
     .filled_by(300, seed => translate(checker.read_program(samples.program(seed))).groups)
     .flat_map(groups_of_one => groups_of_one)
   for role in ["sum", "product", "prefix", "suffix"] {
-    using =
-      groups.filter(group => group.accumulated.starts.any((name, _) => name.starts_with(role)))
+    using = groups.filter(group => group.starts.any((name, _) => name.starts_with(role)))
     expect using.size >= 5
     expect using.any(
       group => group.merged.treatments.any((_, treatment) => treatment is :frame(_, _))
