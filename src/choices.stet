@@ -1,6 +1,5 @@
-// The record of how one loop was made, and of what it does with each call. The translator leaves
-// one for each recursive group and fitting leaves one for the shared loop. The explanation reads
-// them.
+// The record of how a loop was made, and of what it does with each call, which the explanation
+// reads. Each recursive group's loop has one, and so does the shared loop.
 import ./loops { Merged }
 import ./pending { Obstacle }
 import ./syntax { Expr, Function, Site, Statement }

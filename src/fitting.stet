@@ -6,7 +6,7 @@ import ./accumulators
 import ./calls { Group }
 import ./choices { Choice, LoopWork }
 import ./depth { Depths }
-import ./early
+import ./fitting_operands
 import ./hoist
 import ./knowledge { Knowledge }
 import ./loops
@@ -15,8 +15,8 @@ import ./pending
 import ./routes { Route }
 import ./syntax { Call, Expr, Function, Program, Site, Statement }
 
-// The functions in `too_deep` now only call the loop. It also does the work of those of their
-// callees that have no room for a real call, and those are still printed by themselves as well.
+// The functions in `too_deep` now only call the loop. `work` has those, and each callee that
+// there's no room to call from the loop. Such a callee is still printed by itself too.
 pub data SharedLoop { limit: Int, too_deep: Set<Text>, work: LoopWork }
 
 // What the passes have made of the loop's functions so far.
@@ -93,7 +93,7 @@ fn Fitter.add(edit self, group: Group, edit known: Knowledge) {
 fn Fitter.with_accumulators(edit self, group: Group, edit known: Knowledge) -> List<Function> {
   var hoisted = hoist.hoisted(group, @reserved)
   var decisions = pending.decisions(hoisted, edit known)
-  early.evaluate_calls_first(edit hoisted, edit decisions, @in_loop, @reserved)
+  fitting_operands.evaluate_calls_first(edit hoisted, edit decisions, @in_loop, @reserved)
   accumulated = accumulators.introduced(hoisted, decisions, @reserved)
   for name, start in accumulated.starts { @starts[name] = start }
   for site, choice in accumulated.choices { @choices[site] = choice }

@@ -1,7 +1,6 @@
-// Readies a hoisted group for its accumulators, when it will be in the shared loop. A value with a
-// call that won't stay real goes into a temporary before an accumulator uses it. So each update is
-// printed just as it's explained, and a suffix, which names its list twice, doesn't double the
-// call.
+// A step of fitting, which readies a hoisted group for its accumulators. An accumulator's operand
+// goes into a temporary first, if it has a call that won't stay real. So each update is printed
+// just as it's explained, and a suffix, which names its list twice, doesn't double the call.
 import ./calls
 import ./names { Names, Reserved }
 import ./pending { Decision }
