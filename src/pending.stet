@@ -8,7 +8,7 @@ part proofs/pending
 
 import ./knowledge { Facts, Kind, Knowledge }
 import ./meaning { Outcome, Thing, World, evaluate, value_of }
-import ./routes { Leg }
+import ./routes { Leg, Route }
 import ./syntax { Call, Expr, Function, Operator, Site, Temporaries, applied }
 
 // One thing that's done to the call's value r.
@@ -87,7 +87,7 @@ pub data Plan { operations: List<Operation>, may_fail_sooner: Bool, sets_flag: B
 
 pub type Decision = accumulate(Plan) | keep_frame(Obstacle)
 
-type Planner { knowledge: read Knowledge, doubtful_lines: Map<Kind, Int>, may_set_flag: Bool }
+type Planner { knowledge: read Knowledge, doubtful_lines: Map<Kind, Int> }
 
 // Whether the summaries and the facts are true of the world.
 spec fn Planner.trusts(self, world: World, facts: Facts) -> Bool {
@@ -99,46 +99,69 @@ spec fn fail_at_once(arguments: [Expr], world: World) -> Bool {
 }
 
 // The members have to be hoisted, and known to `knowledge`.
+//
+// If the group may return a list, arithmetic can have an accumulator only with the flag. But a
+// group gets no flag if any of its calls can have an accumulator for lists without one. That isn't
+// known until every call is planned, so a call that needs the flag is planned both ways.
 pub fn decisions(members: [Function], edit known: Knowledge) -> Map<Site, Decision> {
   var doubtful_lines = Map<Kind, Int>()
   for kind in Kind.all {
     if known.doubtful_return(members, kind) is some(line) { doubtful_lines[kind] = line }
   }
 
-  // A group that has an accumulator for lists does without a flag.
-  planner = Planner { knowledge: known, doubtful_lines, may_set_flag: false }
-  decided = planner.decide(members)
-  needs_flag = decided.any((_, decision) => decision is :keep_frame(:doubtful_return(_, :integer)))
-  builds_lists = decided.any((_, decision) => {
-    decision is :accumulate(plan) and plan.operations.any(operation => operation.kind() is :list)
-  })
-
-  if builds_lists or not needs_flag { return decided }
-  Planner { ..planner, may_set_flag: true }.decide(members)
-}
-
-fn Planner.decide(self, members: [Function]) -> Map<Site, Decision> {
+  planner = Planner { knowledge: known, doubtful_lines }
   names = Set.of(members.map(member => member.name))
   routes_after = routes.after_calls(members)
-  var decided = Map<Site, Decision>()
+  var decided = Map<Site, Decision>(), with_flag = Map<Site, Decision>()
   for member in members {
-    @knowledge.each_with_facts(member.body, (statement, facts) => {
-      if statement.action is :assign([_], [:call(call)]) and names.has(call.callee) {
-        decided[call.site] = if routes_after.get(call.site) is some(route) {
-          Decision.accumulate(@plan(call, route, facts, member.temporaries)) catch obstacle {
-            Decision.keep_frame(obstacle)
-          }
-        } else {
-          :keep_frame(:more_work)
-        }
+    known.each_with_facts(member.body, (statement, facts) => {
+      :assign([_], [:call(call)]) = statement.action else return
+      if not names.has(call.callee) { return }
+      route = routes_after.get(call.site)
+      decided[call.site] =
+        planner.decide(call, route, facts, member.temporaries, may_set_flag: false)
+      if decided[call.site].needs_flag() {
+        with_flag[call.site] =
+          planner.decide(call, route, facts, member.temporaries, may_set_flag: true)
       }
     })
+  }
+
+  if not decided.any((_, decision) => decision.builds_list()) {
+    for site, decision in take with_flag { decided[site] = decision }
   }
 
   decided
 }
 
-fn Planner.plan(self, call: Call, route: [Leg], before: Facts, temporaries: Temporaries) -> Plan {
+fn Decision.needs_flag(self) -> Bool { self is :keep_frame(:doubtful_return(_, :integer)) }
+
+fn Decision.builds_list(self) -> Bool {
+  self is :accumulate(plan) and plan.operations.any(operation => operation.kind() is :list)
+}
+
+fn Planner.decide(
+  self,
+  call: Call,
+  route: read Route?,
+  before: Facts,
+  temporaries: Temporaries,
+  may_set_flag: Bool,
+) -> Decision {
+  legs = route else return :keep_frame(:more_work)
+  Decision.accumulate(@plan(call, legs, before, temporaries, may_set_flag)) catch obstacle {
+    Decision.keep_frame(obstacle)
+  }
+}
+
+fn Planner.plan(
+  self,
+  call: Call,
+  route: [Leg],
+  before: Facts,
+  temporaries: Temporaries,
+  may_set_flag: Bool,
+) -> Plan {
   // The operations are all that waits for the call.
   claim every world: World, r: Thing {
     if succeeds and is_well_formed(route) {
@@ -198,7 +221,7 @@ fn Planner.plan(self, call: Call, route: [Leg], before: Facts, temporaries: Temp
   var sets_flag = false
   for operation in operations {
     if operation.kind_of_returns() is some(kind) and @doubtful_lines.get(kind) is some(line) {
-      if kind is :list or not @may_set_flag { fail Obstacle.doubtful_return(line, kind) }
+      if kind is :list or not may_set_flag { fail Obstacle.doubtful_return(line, kind) }
       sets_flag = true
     }
   }
