@@ -100,7 +100,7 @@ fn Rewriter.block(edit self, block: [Statement]) -> List<Statement> {
     action: syntax.Action = match statement.action {
       :assign([target], [:call(call)]) if @members.has(call.callee) => match @decisions[call.site] {
         :accumulate(plan) => {
-          updates = @flagged_updates(plan)
+          updates = @updates_before_jump(plan)
           @choices[call.site] = if updates.is_empty() {
             :jump
           } else {
@@ -120,11 +120,11 @@ fn Rewriter.block(edit self, block: [Statement]) -> List<Statement> {
         @final_call(call)
       }
       :finish(value) if @variables.has(:waiting) and value is :apply(_, _, _) | :call(_) => {
-        // The answer names it twice.
+        // The test of the flag names it twice.
         out.push(Statement { ..statement, action: :assign([@value_name], [value]) })
-        :finish(@flagged_answer(:variable(@value_name)))
+        :finish(@return_value(:variable(@value_name)))
       }
-      :finish(value) => :finish(@flagged_answer(value))
+      :finish(value) => :finish(@return_value(value))
       :branch(condition, yes, no) => :branch(condition, @block(yes), @block(no))
       :repeat(condition, body) => :repeat(condition, @block(body))
       else => statement.action
@@ -147,13 +147,13 @@ fn with_arguments(call: Call, extra: List<Expr>) -> Expr {
   :call(Call { ..call, arguments: call.arguments + extra })
 }
 
-// The updates, and then the flag's, if the plan has one.
-fn Rewriter.flagged_updates(self, plan: Plan) -> List<Statement> {
+// All that a call does before it jumps: its updates, and then setting the flag if the plan says to.
+fn Rewriter.updates_before_jump(self, plan: Plan) -> List<Statement> {
   claim every world: World, r: Thing {
     if plan.sets_flag
-        and may_flag(@variables, plan.operations, world, r)
+        and is_ready_to_set_flag(@variables, plan.operations, world, r)
         and every operation in plan.operations { may_go_first(operation, @variables, world) } {
-      stand_in_flagged(@variables, plan.operations, result, world, r)
+      stand_in_and_set_flag(@variables, plan.operations, result, world, r)
     }
   } by {
     flag_follows(@variables, plan.operations, result[..result.size - 1], world, r)
@@ -165,16 +165,16 @@ fn Rewriter.flagged_updates(self, plan: Plan) -> List<Statement> {
   if plan.sets_flag { updates + [assignment(@variables[:waiting], integer(1))] } else { updates }
 }
 
-// The answer, if anything waits for `value`. A number needs no test, since the accumulators are
-// empty until the flag is set.
-fn Rewriter.flagged_answer(self, value: Expr) -> Expr {
+// What a member returns in place of `value`. If the group has a flag, the accumulators apply only
+// when it's set. A number needs no test, since they're empty until then.
+fn Rewriter.return_value(self, value: Expr) -> Expr {
   claim every world: World {
     if @variables.has(:waiting)
-        and is_flag_true(@variables, world)
+        and are_empty_unless_flag_set(@variables, world)
         and are_ready(@variables, world) {
       spec r = value_of(value, world)
       if not (r is some(:integer(_)) and @variables.has(:suffix)) {
-        value_of(result, world) == completed_if_flagged(@variables, r, world)
+        value_of(result, world) == completed_if_flag_set(@variables, r, world)
           and evaluate(result, world).lines == evaluate(value, world).lines
           and (evaluate(result, world).ending is :runs_on)
             == (evaluate(value, world).ending is :runs_on)
@@ -182,9 +182,9 @@ fn Rewriter.flagged_answer(self, value: Expr) -> Expr {
     }
   }
 
-  claim if not @variables.has(:waiting) { result == @answer(value) }
+  claim if not @variables.has(:waiting) { result == @with_accumulators(value) }
 
-  answer = @answer(value)
+  answer = @with_accumulators(value)
   flag = @variables.get(:waiting) else return answer
   if value is :number(_) { answer } else { applied(:choose, [:variable(flag), answer, copy value]) }
 }
@@ -219,8 +219,8 @@ fn Rewriter.update(self, operation: Operation) -> Statement {
   })
 }
 
-// What a member returns in place of `value`.
-fn Rewriter.answer(self, value: Expr) -> Expr {
+// Applies the accumulators to `value`, whatever the flag says.
+fn Rewriter.with_accumulators(self, value: Expr) -> Expr {
   claim every world: World {
     if are_ready(@variables, world) {
       spec r = value_of(value, world)
@@ -390,50 +390,49 @@ spec fn stand_in(
   }
 }
 
-spec fn is_flagged(variables: Map<Role, Text>, world: World) -> Bool {
+spec fn is_flag_set(variables: Map<Role, Text>, world: World) -> Bool {
   variables.get(:waiting) is some(name) and world.get(name).holds()
 }
 
 // What a member has to return in place of r, in a group that has a flag.
-spec fn completed_if_flagged(variables: Map<Role, Text>, r: Thing?, world: World) -> Thing? {
-  if is_flagged(variables, world) { completed(variables, r, world) } else { r }
+spec fn completed_if_flag_set(variables: Map<Role, Text>, r: Thing?, world: World) -> Thing? {
+  if is_flag_set(variables, world) { completed(variables, r, world) } else { r }
 }
 
 spec fn are_empty(variables: Map<Role, Text>, world: World) -> Bool {
   every role, name in variables { value_of(role.empty(), world) == some(world.get(name)) }
 }
 
-// Until the flag is set, the accumulators are empty.
-spec fn is_flag_true(variables: Map<Role, Text>, world: World) -> Bool {
-  is_flagged(variables, world) or are_empty(variables, world)
+spec fn are_empty_unless_flag_set(variables: Map<Role, Text>, world: World) -> Bool {
+  is_flag_set(variables, world) or are_empty(variables, world)
 }
 
 // The planner asks for a flag only if there's arithmetic, and for a suffix only if r is a list.
-spec fn may_flag(
+spec fn is_ready_to_set_flag(
   variables: Map<Role, Text>,
   operations: [Operation],
   world: World,
   r: Thing,
 ) -> Bool {
   are_ready(variables, world)
-    and is_flag_true(variables, world)
+    and are_empty_unless_flag_set(variables, world)
     and pending.has_arithmetic(operations)
     and (r is :list(_) or not variables.has(:suffix))
 }
 
 // Like `stand_in`, for updates that set the flag. Here r may be a list.
-spec fn stand_in_flagged(
+spec fn stand_in_and_set_flag(
   variables: Map<Role, Text>,
   operations: [Operation],
   updates: [Statement],
   world: World,
   r: Thing,
 ) -> Bool {
-  spec expected = completed_if_flagged(variables, pending.all_done_to(operations, r, world), world)
+  spec expected = completed_if_flag_set(variables, pending.all_done_to(operations, r, world), world)
   if after(updates, world) is some(later) {
-    completed_if_flagged(variables, r, later) == expected
+    completed_if_flag_set(variables, r, later) == expected
       and are_ready(variables, later)
-      and is_flagged(variables, later)
+      and is_flag_set(variables, later)
       and only_accumulators_differ(variables, world, later)
   } else {
     expected is none and any operation in operations { not operation.cannot_fail(world) }
@@ -449,7 +448,7 @@ pub proof fn empty_ones_change_nothing(variables: Map<Role, Text>, r: Thing, wor
 }
 
 // With a flag, they leave any value alone. So a call that nothing waits for may return a list.
-pub proof fn empty_ones_are_not_flagged(variables: Map<Role, Text>, r: Thing, world: World) {
+pub proof fn empty_ones_leave_flag_unset(variables: Map<Role, Text>, r: Thing, world: World) {
   require are_empty(variables, world)
-  claim are_ready(variables, world) and completed_if_flagged(variables, r, world) == some(r)
+  claim are_ready(variables, world) and completed_if_flag_set(variables, r, world) == some(r)
 }

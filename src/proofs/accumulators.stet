@@ -106,19 +106,19 @@ proof fn flag_follows(
   world: World,
   r: Thing,
 ) {
-  require are_distinct(variables), may_flag(variables, operations, world, r)
+  require are_distinct(variables), is_ready_to_set_flag(variables, operations, world, r)
   require variables.has(:waiting)
   require every operation in operations { may_go_first(operation, variables, world) }
   require stand_in(variables, operations, updates, world, r)
 
   spec flag = variables[:waiting]
   spec last = assignment(flag, integer(1))
-  claim stand_in_flagged(variables, operations, updates + [last], world, r)
+  claim stand_in_and_set_flag(variables, operations, updates + [last], world, r)
 
   after_one_more(updates, last, world)
   pending.keeps_kind(operations, r, world)
   spec done = pending.all_done_to(operations, r, world)
-  prove completed_if_flagged(variables, done, world) == completed(variables, done, world)
+  prove completed_if_flag_set(variables, done, world) == completed(variables, done, world)
   if after(updates, world) is some(later) {
     spec flagged = later.set(flag, :integer(1))
     prove completed(variables, r, flagged) == completed(variables, r, later)
