@@ -2,11 +2,12 @@
 import cli
 import io
 import system
+import ./allowance { Allowance }
 import ./checker
 import ./comparison { Run }
 import ./depth
 import ./explanation
-import ./machine { Limits, Outcome }
+import ./machine { Outcome }
 import ./number { Number }
 import ./parser
 import ./syntax { Expr, Mistake, Program }
@@ -63,8 +64,6 @@ Options is cli.Cli { fit as "--fit N" }
 RunOptions is cli.Cli { fit as "--fit N" }
 CompareOptions is cli.Cli { fit as "--fit N" }
 
-const default_stack = 10_000_000
-
 const run_stopped: u8 = 1
 const bad_input: u8 = 2
 const versions_differ: u8 = 3
@@ -110,11 +109,11 @@ fn perform(command: Command) {
       start = start_of(call, source)
       is_rewritten = options.rewritten or options.fit is not none
       program = if is_rewritten { translate(source, options.fit).program } else { source }
-      run(program, start, Limits { stack: options.stack, steps: options.steps })
+      run(program, start, Allowance(options.stack, options.steps))
     }
     :compare(file, call, options) => {
       source = load(file)
-      compare(source, start_of(call, source), options.fit, Limits { steps: options.steps })
+      compare(source, start_of(call, source), options.fit, Allowance(steps: options.steps))
     }
   }
 }
@@ -151,22 +150,10 @@ fn start_of(call: Text?, program: Program) -> Expr {
   }
 }
 
-// Either option replaces the default.
-fn or_default(given: Limits) -> Limits {
-  if given == Limits {} { Limits { stack: default_stack } } else { given }
-}
-
-fn filled_default_stack(outcome: Outcome, given: Limits) -> Bool {
-  outcome.ending is :stack_full and given.stack is none
-}
-
-fn run(program: Program, start: Expr, limits: Limits) {
-  outcome = machine.run(program, start, or_default(limits), line => Console.print(line))
-  if filled_default_stack(outcome, limits) {
-    fail Failure {
-      exit_code: run_stopped,
-      message: "{ending_text(outcome)}. To allow more than {default_stack.with_commas()} calls at once, give --stack N or --steps N",
-    }
+fn run(program: Program, start: Expr, allowed: Allowance) {
+  outcome = machine.run(program, start, allowed.limits, line => Console.print(line))
+  if allowed.advice(outcome, "--stack N or --steps N") is some(advice) {
+    fail Failure { exit_code: run_stopped, message: "{ending_text(outcome)}. {advice}" }
   }
 
   :returned(returned) = outcome.ending
@@ -174,7 +161,7 @@ fn run(program: Program, start: Expr, limits: Limits) {
   Console.print("=> {returned.text()}")
 }
 
-fn compare(source: Program, start: Expr, fit: Fit?, limits: Limits) {
+fn compare(source: Program, start: Expr, fit: Fit?, allowed: Allowance) {
   // It succeeds only if a run of the source and a run of its translation did the same.
   claim if succeeds {
     any translator.translate(given, given_fit) returned translation {
@@ -193,18 +180,18 @@ fn compare(source: Program, start: Expr, fit: Fit?, limits: Limits) {
   }
 
   translation = translate(source, fit)
-  original = comparison.record(source, start, or_default(limits))
+  original = comparison.record(source, start, allowed.limits)
 
   // The rewrite of an endless recursion is an endless loop, which no stack would stop.
-  if filled_default_stack(original.outcome, limits) {
+  if allowed.advice(original.outcome, "--steps N") is some(advice) {
     Console.print("original:  {summary(original)}")
     fail Failure {
       exit_code: run_stopped,
-      message: "no verdict, since the original ran out of call stack. To allow more than {default_stack.with_commas()} calls at once, give --steps N",
+      message: "no verdict, since the original ran out of call stack. {advice}",
     }
   }
 
-  report_verdict(original, comparison.record(translation.program, start, or_default(limits)))
+  report_verdict(original, comparison.record(translation.program, start, allowed.limits))
 }
 
 fn report_verdict(original: Run, rewritten: Run) {

@@ -141,7 +141,7 @@ test "runs that differ are reported with exit code 3" {
 
   runs = ["print 1; [2, 3]", other].map(body => {
     program = checker.read_program("fn main() \{ {body} }")
-    comparison.record(program, start_of(none, program), Limits {})
+    comparison.record(program, start_of(none, program), machine.Limits {})
   })
 
   expect report_verdict(runs[0], runs[1]) fails Failure { exit_code: 3, message: said }
