@@ -1,5 +1,6 @@
 import ./checker
 import ./layers
+import ./runs
 import ./samples
 import ./sums
 
@@ -159,8 +160,8 @@ test "what's promised of an accumulator comes true when both versions are run" {
       translation = translator.translate(source)
       explanation = explain(source, translation)
       for start in ["f(1, 3)", "f(1, [])", "f(1, [4])"] {
-        original = samples.observe(source, start, steps: 20)
-        rewritten = samples.observe(translation.program, start, steps: 20)
+        original = runs.observe(source, start, steps: 20)
+        rewritten = runs.observe(translation.program, start, steps: 20)
         ending = original?.last() else "never ends"
         if explanation.contains("the call prints nothing") {
           expect (explanation, (original?.size else 1)) == (explanation, 1)

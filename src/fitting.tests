@@ -4,6 +4,7 @@ import ./layers
 import ./machine
 import ./mazes
 import ./model
+import ./runs
 import ./samples
 import ./sums
 import ./translator { Translation, translate }
@@ -60,7 +61,7 @@ test "the layered programs are deep, mostly return, and use every kind of accumu
   sources = texts.map(text => checker.read_program(text))
   expect sources.count(source => translate(source).depths.any((_, deepest) => deepest > 4)) > 20
   endings = List.filled_by(100, at => {
-    samples.observe(sources[at], layers.starts(texts[at]).last() else "", steps: 2_000)?.last()
+    runs.observe(sources[at], layers.starts(texts[at]).last() else "", steps: 2_000)?.last()
       else "never ends"
   })
 

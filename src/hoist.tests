@@ -1,5 +1,6 @@
 import ./checker
 import ./printer
+import ./runs
 import ./samples
 import ./syntax { Program }
 
@@ -19,7 +20,7 @@ test "an operand that fails does so before a later call prints" {
   operand = each("-x", "x < 1", "x + 1", "1 / 0", "head(x)", "tail(x)", "0 :: 1", "x or -x", "[-x]")
   program = checker.read_program("fn f(x) \{ print x; if x == [] \{ [{operand}, f(0)] } }")
   functions = hoisted(calls.groups(program)[0])
-  expect samples.observe(Program { functions }, "f([])") is some(["[]", error])
+  expect runs.observe(Program { functions }, "f([])") is some(["[]", error])
     and error.starts_with("error")
 }
 
@@ -43,9 +44,8 @@ test "a loop makes the calls in its condition on every turn" {
 test "hoisting changes nothing that a run can show" (seed: Int) {
   program = checker.read_program(samples.program(seed))
   functions = calls.groups(program).flat_map(group => hoisted(group))
-  expected = samples.observe(program, steps: 2_000) else return
-  expect samples.observe(checker.read_program(printer.program_text(Program { functions })))
-    == expected
+  expected = runs.observe(program, steps: 2_000) else return
+  expect runs.observe(checker.read_program(printer.program_text(Program { functions }))) == expected
 }
 
 test "the calls of other functions can be lifted, with no copy of the return" {

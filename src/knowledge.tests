@@ -2,6 +2,7 @@ import ./checker
 import ./hoist
 import ./machine
 import ./parser
+import ./runs
 import ./samples
 import ./syntax { Program }
 
@@ -121,7 +122,7 @@ fn facts_shown_by(source: Str, start: Str) -> List<Text> {
     Function { ..function, body: with_facts_shown(function.body, edit facts) }
   })
 
-  (samples.observe(Program { functions }, start, steps: 2_000) else []).filter(
+  (runs.observe(Program { functions }, start, steps: 2_000) else []).filter(
     line => line.starts_with("[[[]], ")
   )
 }
@@ -168,7 +169,7 @@ test "a false fact would be seen" {
   functions: List<Function> = [
     Function { ..function, body: with_facts_shown(function.body, edit facts) },
   ]
-  expect samples.observe(Program { functions }, "f(1)") == some(["[[[]], 0]", "=> 0"])
+  expect runs.observe(Program { functions }, "f(1)") == some(["[[[]], 0]", "=> 0"])
   expect facts_shown_by(`fn f(a) { a = -a; return 0 }`, "f(1)") == ["[[[]], 1]"]
 }
 
@@ -180,7 +181,7 @@ test "each function of a random program keeps to its summary, whatever it's give
     for other in ["1", "[2]"] {
       for n in ["0", "2"] {
         arguments = function.parameters.map(name => if name == "n" { n } else { other }).join(", ")
-        run = samples.observe(program, "{function.name}({arguments})", steps: 2_000)
+        run = runs.observe(program, "{function.name}({arguments})", steps: 2_000)
         expect run is not none or summary.may_not_end
         lines = run else continue
         expect lines.size == 1 or summary.may_print

@@ -2,9 +2,6 @@
 // returns at once if it's 0, and passes on `n - 1`. Values mostly have the kind that their place
 // needs, so most runs succeed. Some programs print and some fail, in all kinds of places.
 import random { Rng }
-import ./checker
-import ./machine
-import ./syntax { Program }
 
 type Sort = integer | list
 type Signature { name: Text, parameters: List<Text>, result: Sort }
@@ -220,15 +217,3 @@ fn Writer.call(edit self, callee: Signature, depth: Int) -> Text {
 pub const pending_forms = [
   "R + E", "E + R", "R - E", "E - R", "R * E", "E * R", "-R", "E :: R", "E ++ R", "R ++ E",
 ]
-
-// The lines that a call prints, and then its value or its error. Returns none if it runs out of
-// steps.
-pub fn observe(checked: Program, call: Str = "main()", steps: Int = 1_000_000) -> List<Text>? {
-  var lines = List<Text>()
-  start = checker.read_expression(call, checked)
-  match machine.run(checked, start, machine.Limits { steps }, line => lines.push(line)).ending {
-    :returned(returned) => lines + ["=> {returned.text()}"]
-    :failed(_, message) => lines + ["error: {message}"]
-    :out_of_steps | :stack_full => none
-  }
-}

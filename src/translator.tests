@@ -6,6 +6,7 @@ import ./flow
 import ./machine
 import ./mazes
 import ./model
+import ./runs
 import ./samples
 import ./sums
 
@@ -15,9 +16,9 @@ fn expect_same_runs(text: Str, starts: [Str]) {
   translation = translate(source)
   uses_accumulator = translation.groups.any(group => not group.starts.is_empty())
   for start in starts {
-    var expected = samples.observe(source, start, steps: 2_000) else continue
+    var expected = runs.observe(source, start, steps: 2_000) else continue
     actual =
-      samples.observe(translation.program, start) else panic("the rewritten program doesn't end")
+      runs.observe(translation.program, start) else panic("the rewritten program doesn't end")
     if uses_accumulator and [expected, actual].all(run => run[run.size - 1].starts_with("error")) {
       expected[expected.size - 1] = actual[actual.size - 1]
     }
@@ -39,12 +40,12 @@ test "a group of nested loops and ifs takes the same path as the original" (seed
 }
 
 test "those groups mostly end within the steps that they're given, after many lines" {
-  runs = List.filled_by(
+  recorded = List.filled_by(
     100,
-    seed => samples.observe(checker.read_program(mazes.program(seed)), "f0(3, 1, 2)", steps: 2_000),
+    seed => runs.observe(checker.read_program(mazes.program(seed)), "f0(3, 1, 2)", steps: 2_000),
   )
-  expect runs.count(run => run is none) < 15
-  expect runs.count(run => run is some(lines) and lines.size > 3) > 50
+  expect recorded.count(run => run is none) < 15
+  expect recorded.count(run => run is some(lines) and lines.size > 3) > 50
 }
 
 test "a return inside an inner loop resumes the frame of another member" {
@@ -62,11 +63,11 @@ test "a recursion that never ends prints the same lines as it goes" {
 
   source = checker.read_program("fn say(x) \{ print x; x } fn f(n) \{ {body} }")
   start = checker.read_expression("f(1)", source)
-  runs = [source, translate(source).program].map(
+  recorded = [source, translate(source).program].map(
     program => comparison.record(program, start, machine.Limits { steps: 200 })
   )
-  expect runs.all(run => run.outcome.ending is :out_of_steps and run.lines.size >= 20)
-  expect runs[0].lines[..20] == runs[1].lines[..20]
+  expect recorded.all(run => run.outcome.ending is :out_of_steps and run.lines.size >= 20)
+  expect recorded[0].lines[..20] == recorded[1].lines[..20]
 }
 
 // The random groups have at most three members.
@@ -222,7 +223,7 @@ test "those sums mostly have a flag, and return lists, return integers and fail"
   flagged = sources.filter(source => translate(source).text.contains("if waiting"))
   expect flagged.size > 60
   expect flagged.count(source => translate(source).text.contains("stack = ")) > 20
-  endings = flagged.filter_map(source => samples.observe(source, "f0(1, [5])")?.last())
+  endings = flagged.filter_map(source => runs.observe(source, "f0(1, [5])")?.last())
   expect endings.count(ending => ending.starts_with("=> [")) > 5
   expect endings.count(ending => ending.starts_with("=> ") and not ending.contains("[")) > 5
   expect endings.count(ending => ending.starts_with("error")) > 5
@@ -241,7 +242,7 @@ test "whatever a sum starts from, it saves no frame, and takes a turn for each c
   expect (text, frame_count(text)) == (text, 0)
   for fit in [2, 3, 9] {
     program = translate(checker.read_program(text), fit).program
-    expect (text, fit, samples.observe(program, "f0(200, 5)", steps: 215) is none)
+    expect (text, fit, runs.observe(program, "f0(200, 5)", steps: 215) is none)
       == (text, fit, false)
   }
 }
@@ -275,7 +276,7 @@ test "a long list that the original only shares isn't copied again and again" {
 
 test "a random program's rewrite doesn't copy much more than it did" (seed: Int) {
   text = samples.program(seed)
-  if samples.observe(checker.read_program(text), steps: 2_000) is not none {
+  if runs.observe(checker.read_program(text), steps: 2_000) is not none {
     expect_no_more_copying(text)
   }
 }
@@ -358,7 +359,7 @@ test "a group's loop doesn't take the name of another function" {
   translated = translate(source).program
   expect translated.functions.map(function => function.name)
     == ["a_group2", "a", "b", "a_group", "main"]
-  expect samples.observe(translated) == some(["=> [0, 7]"])
+  expect runs.observe(translated) == some(["=> [0, 7]"])
   expect_same_runs(
     `fn a(n) { n and b(n - 1) } fn b(n) { a(n) } fn a_group2() { 8 } fn a_group() { 7 }`,
     ["[a(3), a_group(), a_group2()]"],
