@@ -1,6 +1,6 @@
 import ./checker
 import ./layers
-import ./runs
+import ./runs { not_fitted }
 import ./samples
 import ./sums
 
@@ -250,7 +250,7 @@ fn expect_updates_told(text: Str, fit: Int? = none) {
 test "a sum that may start from a list is explained as it's printed, fitted or not" (seed: Int) {
   text = sums.program(seed)
   source = checker.read_program(text)
-  for fit in [2, 3, 9] {
+  for fit in [2, 3, not_fitted] {
     translation = translator.translate(source, fit)
     explanation = explain(source, translation)
     expect_frames_told(explanation, translation)

@@ -1,7 +1,5 @@
 import ./checker
-import ./comparison
 import ./layers
-import ./machine
 import ./mazes
 import ./model
 import ./runs
@@ -10,36 +8,30 @@ import ./sums
 import ./translator { Translation, translate }
 
 // A program, its plain rewrite, and the one that fits in `limit` calls.
-data Versions { text: Text, source: Program, plain: Translation, limit: Int, fitted: Translation }
+data Versions { source: Program, plain: Translation, limit: Int, fitted: Translation }
 
-// Tries every limit, up to one that the plain rewrite meets.
+// Every limit, up to one that the plain rewrite meets.
+fn limits_for(plain: Translation) -> List<Int> {
+  List.filled_by(max(runs.greatest_depth(plain) - 1, 1), at => 2 + at)
+}
+
 fn for_each_limit(text: Str, check: fn(Versions)) {
   source = checker.read_program(text)
   plain = translate(source)
-  for limit in 2..=max(2, plain.depths.values().max() else 0) {
-    check(Versions { text, source, plain, limit, fitted: translate(source, limit) })
+  for limit in limits_for(plain) {
+    check(Versions { source, plain, limit, fitted: translate(source, limit) })
   }
 }
 
-// The fitted program gets a stack of just `limit` calls. Only an accumulator may change which error
-// a failing run ends with.
-fn Versions.expect_same_runs(self, starts: [Text]) {
-  uses_accumulator = @plain.groups.any(group => not group.starts.is_empty())
-  for call in starts {
-    start = checker.read_expression(call, @source)
-    original = comparison.record(@source, start, machine.Limits { steps: 2_000 })
-    if original.outcome.ending is :out_of_steps { continue }
-    fitted =
-      comparison.record(@fitted.program, start, machine.Limits { stack: @limit, steps: 1_000_000 })
-    verdict = comparison.verdict(original, fitted)
-    if uses_accumulator and verdict is :errors_differ { continue }
-    expect (@text, @limit, call, verdict) == (@text, @limit, call, :agree)
+fn expect_every_fit_runs_alike(text: Str, starts: [Text]) {
+  for limit in limits_for(translate(checker.read_program(text))) {
+    runs.expect_same_runs(text, starts, limit)
   }
 }
 
 test "a fitted program prints, returns and fails as the original does, on that stack" (seed: Int) {
   text = layers.program(seed)
-  for_each_limit(text, versions => versions.expect_same_runs(layers.starts(text)))
+  expect_every_fit_runs_alike(text, layers.starts(text))
 }
 
 test "so do the other random programs, beneath a chain of callers" (seed: Int) {
@@ -48,12 +40,12 @@ test "so do the other random programs, beneath a chain of callers" (seed: Int) {
     samples.program(seed),
     "{mazes.program(seed, max_functions: 6)} fn main() \{ f0(3, 1, 2) }",
   ] {
-    for_each_limit("{text} {callers}", versions => versions.expect_same_runs(["main()", "outer()"]))
+    expect_every_fit_runs_alike("{text} {callers}", ["main()", "outer()"])
   }
 }
 
 test "so do sums that may start from a list" (seed: Int) {
-  for_each_limit(sums.program(seed), versions => versions.expect_same_runs(sums.starts))
+  expect_every_fit_runs_alike(sums.program(seed), sums.starts)
 }
 
 test "the layered programs are deep, mostly return, and use every kind of accumulator" {

@@ -6,6 +6,7 @@ import ./layers
 import ./mazes
 import ./parser
 import ./printer
+import ./runs { not_fitted }
 import ./samples
 import ./sums
 import ./syntax { Expr, Function, Statement }
@@ -198,7 +199,7 @@ test "a frame holds a sum's flag only if it may be read" (seed: Int) {
   expect frames_in(`fn f(n, x) { if n == 1 { return -f(0, x) }; if n { f(0, x) }; x }`)
     == ["product waiting"]
   source = sums.program(seed)
-  for fit in [2, 9] {
+  for fit in [2, not_fitted] {
     expect (source, frames_in(source, fit).filter(frame => frame.contains("?"))) == (source, [])
   }
 }

@@ -4,6 +4,7 @@ import ./explanation
 import ./layers
 import ./lexer
 import ./mazes
+import ./runs { not_fitted }
 import ./samples
 import ./syntax { Operator, Program }
 import ./tables
@@ -89,12 +90,12 @@ test "every line number points at the thing that it names" (seed: Int) {
     mazes.program(seed),
     tables.program(seed, 24),
   ] {
-    for fit in [2, 99] { expect_true_lines(spread(text), fit) }
+    for fit in [2, not_fitted] { expect_true_lines(spread(text), fit) }
   }
 }
 
 test "so does that of a return which is only implied" {
-  expect_true_lines(spread(`fn f(n) { if n { return f(n - 1) ++ [n] } }`), none)
+  expect_true_lines(spread(`fn f(n) { if n { return f(n - 1) ++ [n] } }`), not_fitted)
 }
 
 // In these, C is a call that's lifted. The conditional on the line that's marked has the others
@@ -109,7 +110,7 @@ const nests: List<Text> = [
 ]
 
 test "a conditional isn't given the line of one inside it" {
-  (call, fit) = each(("f(n - 1)", 99), ("f(n - 1)", 2), ("g(n)", 2))
+  (call, fit) = each(("f(n - 1)", not_fitted), ("f(n - 1)", 2), ("g(n)", 2))
   for nest in nests {
     text = """
       fn f(n) \{

@@ -442,6 +442,7 @@ test "a program that already fits gets the same answers, and an N below 2 is bad
     with scenarios {
   command = each("rewrite", "explain", "depth", "run --rewritten", "compare")
   with_tool(() => {
+    // The calculator's greatest depth is 9.
     for fit in ["9", "100000000000000000000"] {
       expect run_command("{command} calculator.rec --fit {fit}")
         == run_command("{command} calculator.rec")

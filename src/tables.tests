@@ -1,9 +1,8 @@
 // Rewrites random programs with a long list, whose items are of every kind.
 import random
 import ./checker
-import ./comparison
 import ./explanation
-import ./machine
+import ./runs { not_fitted }
 import ./syntax { Program }
 import ./translator { translate }
 
@@ -57,7 +56,7 @@ pub fn program(seed: Int, length: Int) -> Text {
 test "a list that's twice as long gets a rewrite and an explanation about twice as long" (
   seed: Int,
 ) {
-  for fit in [2, 9] {
+  for fit in [2, not_fitted] {
     sizes = [72, 144].map(length => {
       source = checker.read_program(program(seed, length))
       translation = translate(source, fit)
@@ -70,15 +69,7 @@ test "a list that's twice as long gets a rewrite and an explanation about twice 
 
 test "a long list's items are evaluated in order, fitted or not" (seed: Int) {
   text = program(seed, 12 + seed.floor_mod(50))
-  source = checker.read_program(text)
-  start = checker.read_expression("main()", source)
-  original = comparison.record(source, start, machine.Limits {})
-  for fit in [2, 3, 9] {
-    rewritten =
-      comparison.record(translate(source, fit).program, start, machine.Limits { stack: fit })
-    expect (text, fit, comparison.verdict(original, rewritten) is :agree | :errors_differ)
-      == (text, fit, true)
-  }
+  for fit in [2, 3, not_fitted] { runs.expect_same_runs(text, ["main()"], fit, steps: none) }
 }
 
 // f's list is on line 2. It has `count` calls of `callee`, and a number at each end.
@@ -88,7 +79,7 @@ fn table_of(count: Int, callee: Str) -> Program {
 }
 
 test "a list is gathered only if it would need more than 16 temporaries" {
-  (callee, fit) = each(("f", 9), ("f", 2), ("g", 2))
+  (callee, fit) = each(("f", not_fitted), ("f", 2), ("g", 2))
   expect translate(table_of(16, callee), fit).text.contains(", t15, t16, 8]")
   expect translate(table_of(17, callee), fit).text.contains("reverse_onto(t1, [])")
 }

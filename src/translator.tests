@@ -6,26 +6,9 @@ import ./flow
 import ./machine
 import ./mazes
 import ./model
-import ./runs
+import ./runs { expect_same_runs, not_fitted }
 import ./samples
 import ./sums
-
-// Only an accumulator may change which error a failing run ends with.
-fn expect_same_runs(text: Str, starts: [Str]) {
-  source = checker.read_program(text)
-  translation = translate(source)
-  uses_accumulator = translation.groups.any(group => not group.starts.is_empty())
-  for start in starts {
-    var expected = runs.observe(source, start, steps: 2_000) else continue
-    actual =
-      runs.observe(translation.program, start) else panic("the rewritten program doesn't end")
-    if uses_accumulator and [expected, actual].all(run => run[run.size - 1].starts_with("error")) {
-      expected[expected.size - 1] = actual[actual.size - 1]
-    }
-
-    expect (text, start, actual) == (text, start, expected)
-  }
-}
 
 test "a rewritten program prints, returns and fails as the original does" (seed: Int) {
   for offset in 0..5 {
@@ -80,7 +63,7 @@ test "a large group can be entered at any member, and any one's return can rule 
   })
 
   starts = List.filled_by(48, choice => "f{choice % 6}({choice / 6}, 5)")
-  expect_same_runs(source.join("\n"), starts.map(start => start[..]))
+  expect_same_runs(source.join("\n"), starts)
 }
 
 test "a member whose value is only printed can rule out a sum too" {
@@ -113,7 +96,7 @@ test "two pending operations behave the same, with operands of any kind, beside 
   set_time_limit(120s)
   outer = each(samples.pending_forms)
   base = each("1", "[7]", "[]", "x")
-  starts = ["f(0, [4])", "f(0, 3)", "f(2, 3)", "f(2, [4])", "f(2, [])"]
+  starts: List<Text> = ["f(0, [4])", "f(0, 3)", "f(2, 3)", "f(2, [4])", "f(2, [])"]
   for (before, call) in [
     ("", "f(n - 1, x)"),
     ("print n;", "f(n - 1, x)"),
@@ -213,9 +196,7 @@ test "the way that a value takes to its return never costs a frame" (
 }
 
 test "a sum that may start from a list returns and fails as the original does" (seed: Int) {
-  for offset in 0..5 {
-    expect_same_runs(sums.program(seed +% offset), sums.starts.map(start => start[..]))
-  }
+  for offset in 0..5 { expect_same_runs(sums.program(seed +% offset), sums.starts) }
 }
 
 test "those sums mostly have a flag, and return lists, return integers and fail" {
@@ -240,7 +221,7 @@ test "arithmetic that adds up to nothing still fails on a list" {
 test "whatever a sum starts from, it saves no frame, and takes a turn for each call" (seed: Int) {
   text = sums.program(seed, only_jumps: true)
   expect (text, frame_count(text)) == (text, 0)
-  for fit in [2, 3, 9] {
+  for fit in [2, 3, not_fitted] {
     program = translate(checker.read_program(text), fit).program
     expect (text, fit, runs.observe(program, "f0(200, 5)", steps: 215) is none)
       == (text, fit, false)
@@ -321,7 +302,7 @@ test "a ring of any size finds its states in a few tests" {
 test "a large group of nested loops and ifs takes the same path as the original" (seed: Int) {
   text = mazes.program(seed, max_functions: 20)
   starts = List.filled_by(text.count("fn "), at => "f{at}(3, 1, 2)")
-  expect_same_runs(text, starts.map(start => start[..]))
+  expect_same_runs(text, starts)
 }
 
 // The rewritten function, on one line.
