@@ -1,6 +1,7 @@
 // Writes a random function with one recursive call, whose value takes a roundabout way to the
 // return: out of conditions, branches and loops, and from one variable to another.
 import random { Rng }
+import ./picking { pick }
 import ./samples
 
 // What's done to the value on the way. Only tangled work may need a frame, since its operands may
@@ -38,47 +39,58 @@ pub fn function(seed: Int, work: Work) -> Text {
     writer.value.add(" ++ []")
   }
 
-  start = "if n <= 0 \{ return {writer.other()} }; {writer.pick(["", "print n"])}"
+  start = "if n <= 0 \{ return {writer.other()} }; {pick(["", "print n"], edit writer.rng)}"
   setup = "a, b = {writer.other()}, {writer.other()}"
   "fn f(n) \{ {start}; {setup}; {writer.statements}; return {writer.value} }"
 }
 
-fn Writer.pick(edit self, words: [Text]) -> Text { words[@rng.below(words.size)] }
-
 // A value of the function's kind, which can't fail.
 fn Writer.other(edit self) -> Text {
-  if @of_lists { @pick(["[]", "[n]", "[7, n]"]) } else { @pick(["0", "n", "(n % 3)"]) }
+  if @of_lists {
+    pick(["[]", "[n]", "[7, n]"], edit @rng)
+  } else {
+    pick(["0", "n", "(n % 3)"], edit @rng)
+  }
 }
 
 fn Writer.add_work(edit self) {
   if @work is :nothing or @rng.chance(0.3) { return }
-  form = @pick(samples.pending_forms.map(each_form => Text(each_form)).filter(each_form => {
-    (each_form.contains("::") or each_form.contains("++")) == @of_lists
-  }))
+  form = pick(
+    samples.pending_forms.map(each_form => Text(each_form)).filter(each_form => {
+      (each_form.contains("::") or each_form.contains("++")) == @of_lists
+    }),
+    edit @rng,
+  )
 
-  operand = if @work is :tangled { @pick(["a", "b"]) } else { @other() }
+  operand = if @work is :tangled { pick(["a", "b"], edit @rng) } else { @other() }
   @value = "({form.replace("E", operand).replace("R", @value)})"
 }
 
 fn Writer.add_condition(edit self) {
   other = @other()
-  @value = @pick([
-    "({other} and {@value})",
-    "({other} or {@value})",
-    "(if n % 4 \{ {@value} } else \{ {other} })",
-    "(if n == 2 \{ {other} } else \{ {@value} })",
-  ])
+  @value = pick(
+    [
+      "({other} and {@value})",
+      "({other} or {@value})",
+      "(if n % 4 \{ {@value} } else \{ {other} })",
+      "(if n == 2 \{ {other} } else \{ {@value} })",
+    ],
+    edit @rng,
+  )
 }
 
 fn Writer.add_variable(edit self) {
-  (name, other) = (@pick(["a", "b"]), @other())
+  (name, other) = (pick(["a", "b"], edit @rng), @other())
   assigning = "{@statements}; {name} = {@value}"
   @value = name
-  @statements = @pick([
-    assigning,
-    "if n % 5 \{ {assigning} } else \{ {name} = {other} }",
-    "if n == 3 \{ return {other} } else \{ {assigning} }",
-    "loop \{ {assigning}; break }",
-    "{name} = {other}; while n != 1 \{ if n != 6 \{ {assigning} }; break }",
-  ])
+  @statements = pick(
+    [
+      assigning,
+      "if n % 5 \{ {assigning} } else \{ {name} = {other} }",
+      "if n == 3 \{ return {other} } else \{ {assigning} }",
+      "loop \{ {assigning}; break }",
+      "{name} = {other}; while n != 1 \{ if n != 6 \{ {assigning} }; break }",
+    ],
+    edit @rng,
+  )
 }

@@ -2,6 +2,7 @@
 // places. Every function takes `n` and one more parameter, and all end, since a call within a group
 // passes on `n - 1`. Some programs print, and a few fail.
 import random { Rng }
+import ./picking { pick }
 
 // Several of these are names that the translator would like for itself.
 const variables: List<Text> = ["k", "k", "x", "sum", "suffix", "t1", "t3", "result", "arguments"]
@@ -66,16 +67,14 @@ pub fn program(seed: Int) -> Text {
 // A call of each function.
 pub fn starts(text: Str) -> List<Text> { List.filled_by(text.count("fn "), at => "f{at}(2, {at})") }
 
-fn Writer.pick(edit self, words: [Text]) -> Text { words[@rng.below(words.size)] }
-
 fn Writer.function(edit self, name: Str, is_recursive: Bool, of_lists: Bool) -> Text {
-  @variable = @pick(variables)
+  @variable = pick(variables, edit @rng)
   var form = if of_lists {
-    "if n <= 0 \{ return {@pick(["[]", "[E]", "E :: []"])} }; {@pick(list_bodies)}"
+    "if n <= 0 \{ return {pick(["[]", "[E]", "E :: []"], edit @rng)} }; {pick(list_bodies, edit @rng)}"
   } else if is_recursive {
-    "if n <= 0 \{ return {@pick(["1", "-V", "E"])} }; {@pick(integer_bodies)}"
+    "if n <= 0 \{ return {pick(["1", "-V", "E"], edit @rng)} }; {pick(integer_bodies, edit @rng)}"
   } else {
-    @pick(plain_bodies)
+    pick(plain_bodies, edit @rng)
   }
 
   if @prints and @rng.chance(0.4) { form = "print {name[1..]}, n, V; {form}" }
@@ -86,7 +85,7 @@ fn Writer.filled(edit self, form: Str, depth: Int) -> Text {
   var out = ""
   for letter in form.chars {
     out.add(match letter {
-      'R' => "{@pick(@group)}(n - 1, {@expr(depth - 1)})"
+      'R' => "{pick(@group, edit @rng)}(n - 1, {@expr(depth - 1)})"
       'E' => @expr(depth)
       'V' => @variable
       else => "{letter}"
@@ -98,17 +97,20 @@ fn Writer.filled(edit self, form: Str, depth: Int) -> Text {
 
 fn Writer.expr(edit self, depth: Int) -> Text {
   if depth == 0 or @earlier.is_empty() or @rng.chance(0.3) {
-    return @filled(if @rng.chance(0.01) { "head(V)" } else { @pick(["V", "V", "n", "2"]) }, 0)
+    return @filled(
+      if @rng.chance(0.01) { "head(V)" } else { pick(["V", "V", "n", "2"], edit @rng) },
+      0,
+    )
   }
 
   if @rng.chance(0.3) {
-    form = @pick(["(E - E)", "(E or E)", "(E and E)", "(if V % 2 \{ E } else \{ E })"])
+    form = pick(["(E - E)", "(E or E)", "(E and E)", "(if V % 2 \{ E } else \{ E })"], edit @rng)
     return @filled(form, depth - 1)
   }
 
   // Recent functions are likelier, so that chains grow long.
   recent = if @rng.chance(0.7) { @earlier.last_items(2) } else { @earlier[..] }
   (callee, of_lists) = copy recent[@rng.below(recent.size)]
-  call = "{callee}({@pick(["n", "n - 1", "1"])}, {@expr(depth - 1)})"
+  call = "{callee}({pick(["n", "n - 1", "1"], edit @rng)}, {@expr(depth - 1)})"
   if of_lists { "({call} != [])" } else { call }
 }

@@ -1,6 +1,7 @@
 // These tests run the real main on a simulated machine.
 import random
 import server/scenarios { CommandResult, run_command }
+import ./picking { pick }
 import ./samples
 
 const tour: [u8] = embed "../examples/tour.rec"
@@ -840,7 +841,7 @@ fn with_any_line_ends(lines: [Text], edit rng: random.Rng) -> Text {
 
     // An LF straight after a CR would make one line end of the two.
     ends: List<Text> = if text.ends_with("\r") { ["\r", "\r\n"] } else { ["\r", "\r\n", "\n"] }
-    text.add(ends[rng.below(ends.size)])
+    text.add(pick(ends, edit rng))
   }
 
   text

@@ -2,6 +2,7 @@
 // returns at once if it's 0, and passes on `n - 1`. Values mostly have the kind that their place
 // needs, so most runs succeed. Some programs print and some fail, in all kinds of places.
 import random { Rng }
+import ./picking { pick }
 
 type Sort = integer | list
 type Signature { name: Text, parameters: List<Text>, result: Sort }
@@ -49,8 +50,6 @@ fn Writer.sort(edit self) -> Sort {
   if @rng.chance(0.6) { :integer } else { :list }
 }
 
-fn Writer.pick(edit self, words: [Text]) -> Text { words[@rng.below(words.size)] }
-
 fn names_of(sort: Sort) -> List<Text> {
   if sort is :integer { integer_names } else { list_names }
 }
@@ -75,7 +74,7 @@ fn Writer.block(edit self, depth: Int, may_jump: Bool) -> Text {
   var out = @statements(depth)
   if may_jump and @rng.chance(0.5) {
     stays = @loop_depth > 0 and @rng.chance(0.6)
-    out.add(if stays { @pick(["break", "continue"]) } else { "return {@returned(2)}" })
+    out.add(if stays { pick(["break", "continue"], edit @rng) } else { "return {@returned(2)}" })
   }
 
   @assigned = outside
@@ -117,7 +116,7 @@ fn Writer.statement(edit self, depth: Int) -> Text {
 }
 
 fn Writer.target(edit self, sort: Sort) -> Text {
-  name = @pick(names_of(sort))
+  name = pick(names_of(sort), edit @rng)
   @assigned.push_unique(name)
   name
 }
@@ -125,8 +124,8 @@ fn Writer.target(edit self, sort: Sort) -> Text {
 fn Writer.condition(edit self, depth: Int) -> Text {
   match @rng.below(4) {
     0 => "n % 2"
-    1 => "{@expr(:list, depth)} {@pick(["==", "!="])} []"
-    else => "{@expr(:integer, depth)} {@pick(["==", "!=", "<", "<=", ">", ">="])} {@rng.below(4)}"
+    1 => "{@expr(:list, depth)} {pick(["==", "!="], edit @rng)} []"
+    else => "{@expr(:integer, depth)} {pick(["==", "!=", "<", "<=", ">", ">="], edit @rng)} {@rng.below(4)}"
   }
 }
 
@@ -148,7 +147,7 @@ fn Writer.operation(edit self, sort: Sort, inner: Str, depth: Int) -> Text {
       if @rng.chance(@slip_chance) {
         "n"
       } else {
-        @pick(["[]", "[n]", "same([n, 7])", "[{@expr(:integer, depth)}]"])
+        pick(["[]", "[n]", "same([n, 7])", "[{@expr(:integer, depth)}]"], edit @rng)
       },
     )
   } else if choice < 3 {
@@ -157,7 +156,7 @@ fn Writer.operation(edit self, sort: Sort, inner: Str, depth: Int) -> Text {
       if @rng.chance(@slip_chance) {
         "[]"
       } else {
-        @pick(["2", "n", "({@expr(:integer, depth)} % 5)"])
+        pick(["2", "n", "({@expr(:integer, depth)} % 5)"], edit @rng)
       },
     )
   } else {
@@ -173,13 +172,16 @@ fn Writer.expr(edit self, wanted: Sort, depth: Int) -> Text {
   if @rng.chance(@print_chance) { return "say({@expr(sort, depth - 1)})" }
   if @rng.chance(@slip_chance) {
     if sort is :list { return "tail({@expr(:list, depth - 1)})" }
-    return @pick(["head({@expr(:list, depth - 1)})", "(9 / {@expr(:integer, depth - 1)})"])
+    return pick(
+      ["head({@expr(:list, depth - 1)})", "(9 / {@expr(:integer, depth - 1)})"],
+      edit @rng,
+    )
   }
 
   match @rng.below(10) {
     0 | 1 => @any_call(sort, depth - 1) else @leaf(sort)
     2 => "(if {@condition(depth - 1)} \{ {@expr(sort, depth - 1)} } else \{ {@expr(sort, depth - 1)} })"
-    3 => "({@expr(sort, depth - 1)} {@pick(["and", "or"])} {@expr(sort, depth - 1)})"
+    3 => "({@expr(sort, depth - 1)} {pick(["and", "or"], edit @rng)} {@expr(sort, depth - 1)})"
     4 => if sort is :integer {
       "is_list({@expr(@sort(), depth - 1)})"
     } else {
@@ -193,8 +195,12 @@ fn Writer.expr(edit self, wanted: Sort, depth: Int) -> Text {
 
 fn Writer.leaf(edit self, sort: Sort) -> Text {
   variables = names_of(sort).filter(name => @assigned.has(name))
-  if not variables.is_empty() and @rng.chance(0.6) { return @pick(variables) }
-  if sort is :integer { @pick(["0", "1", "3", "n"]) } else { @pick(["[]", "[n]", "[1, 2]"]) }
+  if not variables.is_empty() and @rng.chance(0.6) { return pick(variables, edit @rng) }
+  if sort is :integer {
+    pick(["0", "1", "3", "n"], edit @rng)
+  } else {
+    pick(["[]", "[n]", "[1, 2]"], edit @rng)
+  }
 }
 
 fn Writer.any_call(edit self, sort: Sort, depth: Int) -> Text? {

@@ -1,6 +1,7 @@
 // Writes a random group in which arithmetic waits for calls, and whose returns may be of any kind.
 // Its members are f0(n, x), f1(n, x) and so on. The work often adds up to nothing, as in `R + 0`.
-import random { Rng }
+import random
+import ./picking { pick }
 
 const helpers = `fn say(x) { print x; x } fn same(x) { x } fn first(xs) { same(head(xs)) } fn outer(x) { [f0(3, x)] }`
 
@@ -52,8 +53,6 @@ pub fn program(seed: Int, only_jumps: Bool = false) -> Text {
 
   "{helpers}\n{functions.join("")}"
 }
-
-fn pick(words: [Text], edit rng: Rng) -> Text { words[rng.below(words.size)] }
 
 pub const starts: List<Text> = [
   "f0(0, 5)", "f0(0, [5])", "f0(1, 5)", "f0(1, [5])", "f0(2, 0)", "f0(2, [])", "f0(4, 5)",

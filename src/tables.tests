@@ -2,6 +2,7 @@
 import random
 import ./checker
 import ./explanation
+import ./picking { pick }
 import ./runs { not_fitted }
 import ./syntax { Program }
 import ./translator { translate }
@@ -38,17 +39,17 @@ const places: List<Text> = [
 pub fn program(seed: Int, length: Int) -> Text {
   var rng = random.new(seed)
   pattern = List.filled_by(1 + rng.below(4), _ => {
-    items[rng.below(items.size)].replace("C", ["cell(K)", "cell(K)", "f(0)"][rng.below(3)])
+    pick(items, edit rng).replace("C", pick(["cell(K)", "cell(K)", "f(0)"], edit rng))
   })
 
   list = List.filled_by(length, at => pattern[at % pattern.size].replace("K", "{at}"))
-  last = ["K", "cell(1)", "f(0)"][rng.below(3)].replace("K", "7")
-  body = places[rng.below(places.size)].replace("L", "[{list.join(", ")}, {last}]")
+  last = pick(["K", "cell(1)", "f(0)"], edit rng).replace("K", "7")
+  body = pick(places, edit rng).replace("L", "[{list.join(", ")}, {last}]")
   """
     fn sq(n) \{ n * n }
     fn cell(n) \{ sq(n) + 1 }
     fn say(n) \{ print n; n }
-    fn f(n) \{ if n == 0 \{ return {["0", "[]"][rng.below(2)]} }; {body} }
+    fn f(n) \{ if n == 0 \{ return {pick(["0", "[]"], edit rng)} }; {body} }
     fn main() \{ print f(1); f(2) }
     """
 }

@@ -6,6 +6,7 @@ import ./flow
 import ./machine
 import ./mazes
 import ./model
+import ./picking { pick }
 import ./runs { expect_same_runs, not_fitted }
 import ./samples
 import ./sums
@@ -276,10 +277,10 @@ fn expect_short_searches(text: Str) {
 // Each of `size` functions calls the next in a ring, in one of these ways. They're written in any
 // order.
 fn shuffled_ring(size: Int, seed: Int) -> Text {
-  ways = ["CALL", "1 + CALL", "CALL % 7 + n", "while n \{ print CALL; break }; n"]
+  ways: List<Text> = ["CALL", "1 + CALL", "CALL % 7 + n", "while n \{ print CALL; break }; n"]
   var rng = random.new(seed)
   var functions = List.filled_by(size, at => {
-    body = ways[rng.below(ways.size)].replace("CALL", "f{(at + 1) % size}(n - 1)")
+    body = pick(ways, edit rng).replace("CALL", "f{(at + 1) % size}(n - 1)")
     "fn f{at}(n) \{ if n == 0 \{ return {at} }; {body} }\n"
   })
 
