@@ -35,7 +35,7 @@ test "a tie goes to the callee that's named first in the printed text" {
     .ends_with("Deepest: f > {chosen}\n")
 }
 
-// The ticket's definition, worked out from the text alone.
+// A depth is 1, plus the greatest among the callees. This works it out from the text alone.
 fn depth_in(text: Str, name: Str) -> Int {
   functions = text.split_text("fn ").list()[1..].map(function => function.cut('('))
   body = functions.first_where(function => function.0 == name)?.1 else panic("it's printed")

@@ -1,4 +1,5 @@
 import ./checker
+import ./frames
 import ./layers
 import ./runs { not_fitted }
 import ./samples
@@ -204,7 +205,7 @@ fn expect_frames_told(explanation: Str, translation: Translation) {
 
   var pushed = List<Text>()
   for function in translation.program.functions {
-    stack = stack_variable(function) else continue
+    stack = frames.stack_variable(function) else continue
     syntax.each_statement(function.body, statement => {
       if statement.action is :assign([target], [:apply(:cons, [frame, _], _)]) and target == stack {
         pushed.push(expr_text(frame))
@@ -433,16 +434,4 @@ test "the shared loop's section covers each call that's no longer real, as it's 
     expect section.lines().filter(line => line.starts_with("  line ")).map(line => Text(line))
       == expected
   }
-}
-
-// The variable that's set to `[[N]]` before the function's loop.
-fn stack_variable(function: Function) -> Text? {
-  if function.body.last()?.action is not some(:repeat(none, _)) { return none }
-  for statement in function.body {
-    if statement.action is :assign([target], [:apply(:list, [:apply(:list, [:number(_)], _)], _)]) {
-      return target
-    }
-  }
-
-  none
 }

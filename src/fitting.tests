@@ -76,7 +76,8 @@ fn callees_in(program: Program, name: Str) -> List<Text> {
   calls.callees_of(program.functions.filter(function => function.name == name))
 }
 
-// The ticket's rule, followed from each function that's too deep, one call at a time.
+// The loop does the work of each function that's too deep, and of each callee there whose depth is
+// over `limit` - 2. This follows that rule one call at a time.
 fn Versions.expected_in_loop(self) -> Set<Text> {
   var found =
     @source.functions.map(function => function.name).filter(name => @plain.depths[name] > @limit)

@@ -15,11 +15,19 @@ import ./translator
 // `states` has the body of each `if step == N`, without the line that unpacks a frame.
 type Loop { step: Text, stack: Text, states: List<List<Statement>>, unpacked: Map<Int, List<Text>> }
 
-// Returns none if the function saves no frames.
+// The variable that's set to `[[N]]` just before the function's loop, or none if it saves no
+// frames.
+pub fn stack_variable(function: Function) -> Text? {
+  [.., setup, last] = function.body else return none
+  if last.action is not :repeat(none, _) { return none }
+  :assign([stack], [:apply(:list, [:apply(:list, [:number(_)], _)], _)]) =
+    setup.action else return none
+  stack
+}
+
 fn loop_of(function: Function) -> Loop? {
-  some(:repeat(none, turn)) = function.body.last()?.action else return none
-  :assign([stack], [:apply(:list, [:apply(:list, [_], _)], _)]) =
-    (try function.body.get(function.body.size - 2)).action else return none
+  stack = try stack_variable(function)
+  some(:repeat(_, turn)) = function.body.last()?.action else panic("a stack comes before a loop")
   states = states_in(turn)
   :branch(:apply(:equal, [:variable(step), _], _), _, _) =
     states[0].action else panic("it has states")

@@ -40,7 +40,7 @@ test "a frame holds what the next turn of a loop reads" {
     == [:frame(3, ["xs", "y"])]
 }
 
-test "members enter a shared loop at their own state" {
+test "each member enters its group's loop at its own state" {
   text = rewritten(`fn a(x) { b(x, 1) } fn b(x, y) { a(y) }`)
   expect text.starts_with("fn a_group(step, x, y) \{")
   expect text.ends_with(
