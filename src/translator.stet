@@ -107,10 +107,16 @@ fn assembled(source: Program, groups: [LoopWork], shared: SharedLoop?) -> Progra
     replacements[printed[1].name].insert(0, printed[0])
   }
 
-  Program {
-    functions: source.functions.flat_map(function => replacements.get(function.name)
-      else [function]),
+  var functions = List<Function>()
+  for function in source.functions {
+    if replacements.swap_remove(function.name) is some(replacement) {
+      functions.append(replacement)
+    } else {
+      functions.push(function)
+    }
   }
+
+  Program { functions }
 }
 
 fn read_back(text: Str) -> Program {
